@@ -1,0 +1,95 @@
+// Decides what was heard of one announcement, and how it ended.
+
+// The first `words` words had been spoken in full at this time.
+pub data Progress { at: Moment, words: Size }
+
+pub type Stop =
+  | interrupted(Moment)
+  | lost  // The log lost track of the announcement, as it does at a restart.
+
+// All that the log says about the speaking of one announcement.
+pub data Evidence {
+  word_count: Size,
+  began: Moment? = none,  // This is the first sign of speech.
+  progress: List<Progress> = [],
+  stop: Stop? = none,
+}
+
+pub type Cause = vendor | terminal
+pub type Outcome = completed | cut_off(Cause) | dropped | unknown
+
+// Speech runs in order, so the words that were heard are always the first ones.
+pub data Verdict { outcome: Outcome, words_heard: Size }
+
+// The times at which a terminal's skip key was pressed.
+pub type Skips { times: List<Moment>, window: Duration }
+  claim @times.is_sorted()
+
+// `window` is the longest that the terminal takes to fall silent after a skip.
+pub fn Skips.new(times: [Moment], window: Duration) -> Skips {
+  claim result.window == window
+  claim every pressed: Moment { result.times.has(pressed) == times.has(pressed) }
+
+  Skips { times: times.sorted(), window }
+}
+
+// A vendor can only skip what is being spoken, so a press from before an announcement began never
+// explains its interruption.
+fn Skips.explain(self, began: Moment, interrupted: Moment) -> Bool {
+  claim result == any pressed in @times {
+    began < pressed <= interrupted and interrupted - pressed <= @window
+  }
+
+  earlier = @times.partition_point(pressed => pressed <= interrupted)
+  latest = @times.get(earlier - 1) else return false
+  began < latest and interrupted - latest <= @window
+}
+
+// A speech engine may go on reporting words after its sound has stopped, so the times decide.
+fn Evidence.words_heard(self) -> Size {
+  var heard: Size = 0
+  for step in @progress {
+    if @stop is some(:interrupted(at)) and step.at >= at { continue }
+    heard = max(heard, step.words)
+  }
+
+  heard
+}
+
+pub fn judge(evidence: Evidence, skips: Skips) -> Verdict {
+  // A word is heard exactly when it, or a later one, finished before any interruption.
+  claim every number in 1..=evidence.word_count {
+    (number <= result.words_heard) == any step in evidence.progress {
+      step.words >= number and if evidence.stop is some(:interrupted(at)) { step.at < at }
+    }
+  }
+
+  // Nothing is called completed while a word of it is missing.
+  claim (result.outcome is :completed) == (result.words_heard >= evidence.word_count)
+
+  // It's only cut off or dropped if the log has its interruption, and otherwise it's unknown.
+  claim if result.outcome is not :completed {
+    (result.outcome is :unknown) == (evidence.stop is not some(:interrupted(_)))
+  }
+
+  claim if result.outcome is :dropped { evidence.began is none }
+
+  // The vendor gets the blame exactly when they pressed skip during it, just before it stopped.
+  claim if result.outcome is :cut_off(cause) {
+    evidence.began is some(began)
+      and evidence.stop is some(:interrupted(at))
+      and (cause is :vendor)
+        == any pressed in skips.times { began < pressed <= at and at - pressed <= skips.window }
+  }
+
+  words_heard = evidence.words_heard()
+  outcome: Outcome = match (evidence.began, evidence.stop) {
+    _ if words_heard >= evidence.word_count => :completed
+    (_, none | some(:lost)) => :unknown
+    (none, some(:interrupted(_))) => :dropped
+    (some(began), some(:interrupted(at))) =>
+      :cut_off(if skips.explain(began, at) { :vendor } else { :terminal })
+  }
+
+  Verdict { outcome, words_heard }
+}
