@@ -1,0 +1,58 @@
+// The log's format, in which each line is one event as a JSON object.
+import format
+import json { Json }
+import unicode
+import ./stamp { Stamp }
+
+pub type Name = Text where not it.is_blank(), "can't be blank"
+
+// Words are numbered from 1.
+pub type WordNumber = Size where it >= 1
+pub type WordNumbers = List<WordNumber> where it.size > 0, "needs the number of a word"
+
+pub data Event { at: Stamp, terminal: Name, action: format.Flat<Action> }
+
+pub type Action =
+  | queued(Script)
+  | started(Subject)
+  | word(WordEnd)
+  | finished(Subject)
+  | interrupted(Subject)
+  | flushed
+  | restarted
+  | key(Press)
+
+// What an announcement was meant to say. `important` gives each important part a label, such as
+// "amount".
+pub data Script { id: Name, prompt: Name, text: Text, important: Map<Name, WordNumbers> = Map() }
+pub data Subject { id: Name }
+pub data WordEnd { id: Name, number: WordNumber }
+pub data Press { key: Name }
+
+pub Event is Json
+pub Action is Json { tag = :member("event") }
+
+// The keys that mean something to the analysis. Any other is only shown in the transcript.
+pub type Purpose = skip | repeat | correct
+
+pub fn Press.purpose(self) -> Purpose? { Purpose.from_name(@key) }
+
+pub fn Script.words(self) -> List<Str> { unicode.words(@text) }
+
+pub data BadLine { reason: Text }
+
+pub fn parse_event(line: [u8]) -> Event {
+  event = json.decode<Event>(line) catch e { fail BadLine { reason: "{e}" } }
+  if event.action.value is :queued(script) { script.check_words() }
+  event
+}
+
+fn Script.check_words(self) {
+  word_count = @words().size
+  if word_count == 0 { fail BadLine { reason: "the text has no words" } }
+  for label, numbers in @important {
+    if numbers.first_where(number => number > word_count) is some(number) {
+      fail BadLine { reason: "{label} has word {number}, but the text ends at word {word_count}" }
+    }
+  }
+}
