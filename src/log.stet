@@ -32,6 +32,16 @@ pub data Press { key: Name }
 pub Event is Json
 pub Action is Json { tag = :member("event") }
 
+// Returns the id of the announcement that the event is about, if it's about just one.
+pub fn Action.id(self) -> Str? {
+  match self {
+    :queued(script) => script.id
+    :started(subject) | :finished(subject) | :interrupted(subject) => subject.id
+    :word(end) => end.id
+    :flushed | :restarted | :key(_) => none
+  }
+}
+
 // The keys that mean something to the analysis. Any other is only shown in the transcript.
 pub type Purpose = skip | repeat | correct
 
@@ -56,3 +66,11 @@ fn Script.check_words(self) {
     }
   }
 }
+
+// Where a line came from. `file` is the file's position among the inputs.
+pub data Origin { file: Size, line: Int }
+
+// An event, once it's filed under its terminal.
+pub data Entry { at: Stamp, action: Action, origin: Origin }
+
+pub data Problem { origin: Origin, reason: Text }

@@ -1,0 +1,176 @@
+// Rebuilds one terminal's speech queue from its events.
+import ./log { Action, Entry, Press, Problem, Script }
+import ./speech { Evidence, Progress, Skips, Verdict }
+import ./stamp { Stamp }
+
+pub data Timing {
+  late_after: Duration,  // An announcement that waits longer than this is late.
+  skip_window: Duration,
+}
+
+pub data Announcement {
+  script: Script,
+  verdict: Verdict,
+  queued: Moment,
+  at: Stamp,  // This is when it began, or else when it was dropped, or else when it was queued.
+  ended: Moment,  // This is its interruption, or else the last that's known of it.
+  late_wait: Duration?,  // This is its whole wait in the queue, if that was too long.
+}
+
+pub data KeyPress { at: Stamp, press: Press }
+
+// Announcements are in the order in which they were queued, and keys in order of time.
+pub data History {
+  announcements: List<Announcement>,
+  keys: List<KeyPress>,
+  problems: List<Problem>,
+}
+
+// An announcement whose events are still being gathered.
+data Tracked {
+  script: Script,
+  evidence: Evidence,
+  queued: Moment,
+  at: Stamp,
+  last_sign: Moment,
+  wait: Duration? = none,  // This stays none if the log doesn't have the start.
+  turn: Int = 0,           // This was the queue's turn at the announcement's last sign of speech.
+}
+
+type Queue {
+  tracked: List<Tracked> = [],
+  by_id: Map<Text, Size> = Map(),
+  cleared: Size = 0,  // The announcements before this position were ended by a flush or a restart.
+  turn: Int = 0,      // This counts the times that an announcement has taken over the voice.
+}
+
+// The ways in which an event can contradict those before it.
+table Conflict      | text: Str {
+  never_queued      | "wasn't queued earlier in the log"
+  queued_twice      | "is queued again, but the log never ended the earlier one"
+  started_twice     | "starts again without being queued again"
+  spoken_after_drop | "is spoken after it was dropped, so its outcome is unknown"
+  word_out_of_range | "doesn't have that many words"
+}
+
+// `entries` have to be in order of time.
+pub fn replay(entries: [Entry], timing: Timing) -> History {
+  var queue = Queue {}, keys = List<KeyPress>(), problems = List<Problem>()
+  for entry in entries {
+    if entry.action is :key(press) { keys.push(KeyPress { at: entry.at, press }) }
+    queue.apply(entry.action, entry.at) catch conflict {
+      id = entry.action.id() else panic("only an event with an id can conflict")
+      problems.push(Problem { origin: entry.origin, reason: "announcement {id} {conflict.text}" })
+    }
+  }
+
+  skip_times = keys.filter(key => key.press.purpose() == :skip).map(key => key.at.moment)
+  skips = Skips(skip_times, timing.skip_window)
+  announcements = queue.tracked.map(tracked => tracked.conclude(skips, timing.late_after))
+  History { announcements, keys, problems }
+}
+
+fn Queue.apply(edit self, action: Action, at: Stamp) {
+  match action {
+    :queued(script) => @enqueue(script, at)
+    :started(subject) => @start(subject.id, at)
+    :word(end) => @advance(end.id, end.number, at)
+    :finished(subject) => @advance(subject.id, @tracked[@find(subject.id)].evidence.word_count, at)
+    :interrupted(subject) => @tracked[@find(subject.id)].interrupt(at)
+    :flushed => @flush(at)
+    :restarted => @restart()
+    :key(_) => {}
+  }
+}
+
+fn Queue.find(self, id: Str) -> Size { @by_id.get(id) else fail Conflict.never_queued }
+
+// An id may be used again, and then means the newer announcement.
+fn Queue.enqueue(edit self, script: Script, at: Stamp) {
+  earlier = @by_id.get(script.id)
+  @by_id[script.id] = @tracked.size
+  evidence = Evidence { word_count: script.words().size }
+  @tracked.push(Tracked { script, evidence, queued: at.moment, at, last_sign: at.moment })
+
+  if earlier is some(position) {
+    edit replaced = @tracked[position]
+    had_ended = replaced.has_ended()
+    replaced.lose()
+    if not had_ended { fail Conflict.queued_twice }
+  }
+}
+
+fn Queue.start(edit self, id: Str, at: Stamp) {
+  @turn += 1  // Even an announcement that isn't known takes over the voice.
+  edit tracked = @tracked[@find(id)]
+  is_again = tracked.evidence.began is not none
+  tracked.speak(at, @turn)
+  if is_again { fail Conflict.started_twice }
+  if tracked.evidence.stop is none { tracked.wait = at.moment - tracked.queued }
+}
+
+// Records that the first `words` words have been spoken, which implies a start if none was logged.
+fn Queue.advance(edit self, id: Str, words: Size, at: Stamp) {
+  edit tracked = @tracked[@find(id)]
+  if words > tracked.evidence.word_count { fail Conflict.word_out_of_range }
+  if tracked.evidence.began is none { @turn += 1 }
+  tracked.speak(at, @turn)
+  if tracked.evidence.stop is not some(:lost) {
+    tracked.evidence.progress.push(Progress { at: at.moment, words })
+  }
+}
+
+// Interrupts what's being spoken and all that's waiting.
+fn Queue.flush(edit self, at: Stamp) {
+  for edit tracked in @tracked[@cleared..] {
+    // If another announcement has taken over since, this one had already ended, in a way that the
+    // log doesn't show.
+    is_overtaken = tracked.evidence.began is not none and tracked.turn < @turn
+    if is_overtaken { tracked.lose() } else { tracked.interrupt(at) }
+  }
+
+  @cleared = @tracked.size
+}
+
+// The end of the log may have been lost in a crash, so this doesn't count as an interruption.
+fn Queue.restart(edit self) {
+  for edit tracked in @tracked[@cleared..] { tracked.lose() }
+  @cleared = @tracked.size
+  @by_id = Map()
+}
+
+fn Tracked.has_ended(self) -> Bool {
+  @evidence.stop is not none or @evidence.progress.any(step => step.words == @evidence.word_count)
+}
+
+fn Tracked.speak(edit self, at: Stamp, turn: Int) {
+  if @evidence.stop is none {
+    if @evidence.began is none { (@evidence.began, @at) = (at.moment, at) }
+    (@last_sign, @turn) = (at.moment, turn)
+  } else if @evidence.began is none and @evidence.stop is some(:interrupted(_)) {
+    @evidence.stop = :lost
+    fail Conflict.spoken_after_drop
+  }
+}
+
+// Only the first stop counts.
+fn Tracked.interrupt(edit self, at: Stamp) {
+  if @evidence.stop is not none { return }
+  @evidence.stop = :interrupted(at.moment)
+  if @evidence.began is none { (@at, @last_sign) = (at, at.moment) }
+}
+
+fn Tracked.lose(edit self) {
+  if @evidence.stop is none { @evidence.stop = :lost }
+}
+
+fn Tracked.conclude(self, skips: Skips, late_after: Duration) -> Announcement {
+  verdict = speech.judge(@evidence, skips)
+  ended = match (verdict.outcome, @evidence.stop) {
+    (:cut_off(_), some(:interrupted(at))) => at
+    else => @last_sign
+  }
+
+  late_wait = if @wait is some(wait) and wait > late_after { wait } else { none }
+  Announcement { script: @script, verdict, queued: @queued, at: @at, ended, late_wait }
+}

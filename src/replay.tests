@@ -1,0 +1,91 @@
+import ./story { history }
+
+// Lists each announcement's outcome and words heard, and then each problem.
+fn told(events: Str) -> Text {
+  found = history(events)
+  verdicts = found.announcements.map(each_one => {
+    "{each_one.verdict.outcome} {each_one.verdict.words_heard}"
+  })
+
+  problems = found.problems.map(problem => "line {problem.origin.line}: {problem.reason}")
+  (verdicts + problems).join("; ")
+}
+
+const speaking = "0 queued a; 10 started a; 300 word a 1"
+
+test "a finish stands for all the words, and a word for the start" {
+  expect told("0 queued a; 10 started a; 900 finished a") == "completed 3"
+  expect told("0 queued a; 600 word a 2; 700 interrupted a") == "cut_off(terminal) 2"
+}
+
+test "a flush cuts off what's being spoken and drops what's waiting" {
+  expect told("{speaking}; 350 queued b; 400 flushed; 400 queued c; 900 finished c")
+    == "cut_off(terminal) 1; dropped 0; completed 3"
+}
+
+test "an interruption of one announcement leaves the rest of the queue" {
+  expect told(
+    "{speaking}; 310 queued b; 320 queued c; 400 interrupted b; 900 finished a; 1800 finished c"
+  ) == "completed 3; dropped 0; completed 3"
+}
+
+test "words that are reported after the interruption weren't heard" {
+  stop = each("flushed", "interrupted a")
+  expect told("{speaking}; 400 {stop}; 600 word a 2; 900 finished a; 950 flushed")
+    == "cut_off(terminal) 1"
+}
+
+test "a tie goes the same way in either order of lines" {
+  expect told("{speaking}; 900 finished a; 900 flushed") == "cut_off(terminal) 1"
+  expect told("{speaking}; 900 flushed; 900 finished a") == "cut_off(terminal) 1"
+  expect told("{speaking}; 400 flushed; 400 key skip") == "cut_off(vendor) 1"
+}
+
+test "a skip covers only the announcement that the vendor was hearing" {
+  expect told(
+    "{speaking}; 310 queued b; 400 key skip; 420 flushed; 430 queued c; 440 started c; 500 flushed"
+  ) == "cut_off(vendor) 1; dropped 0; cut_off(terminal) 0"
+}
+
+test "no other key is a skip" {
+  expect told("{speaking}; 400 key {each("5", "repeat", "correct")}; 420 flushed")
+    == "cut_off(terminal) 1"
+}
+
+test "what's open at a restart or at the log's end is unknown" {
+  expect told("{speaking}; 310 queued b") == "unknown 1; unknown 0"
+  expect told("{speaking}; 310 queued b; 400 restarted; 500 queued a; 600 flushed")
+    == "unknown 1; unknown 0; dropped 0"
+}
+
+test "a flush isn't blamed for an announcement that another had taken over from" {
+  expect told("{speaking}; 1000 queued b; 1010 started b; 1100 flushed; 1200 finished a")
+    == "unknown 1; cut_off(terminal) 0"
+}
+
+test "an interruption that's logged just after the next start still counts" {
+  expect told("{speaking}; 400 queued b; 400 started b; 401 interrupted a; 900 finished b")
+    == "cut_off(terminal) 1; completed 3"
+}
+
+test "an id can be used again once its announcement has ended" {
+  expect told("{speaking}; 900 finished a; 1000 queued a; 1100 flushed") == "completed 3; dropped 0"
+}
+
+test "events that contradict the log are reported" {
+  expect told("0 started z") == "line 1: announcement z wasn't queued earlier in the log"
+  expect told("{speaking}; 400 word a 4")
+    == "unknown 1; line 4: announcement a doesn't have that many words"
+  expect told("{speaking}; 400 flushed; 500 started a; 900 finished a")
+    == "cut_off(terminal) 1; line 5: announcement a starts again without being queued again"
+  expect told("{speaking}; 400 queued a; 500 flushed")
+    == "unknown 1; dropped 0; line 4: announcement a is queued again, but the log never ended the earlier one"
+  expect told("0 queued a; 5 flushed; 10 started a; 900 finished a")
+    == "unknown 0; line 3: announcement a is spoken after it was dropped, so its outcome is unknown"
+}
+
+test "only a logged start can make an announcement late" {
+  expect history("0 queued a; 2000 started a").announcements[0].late_wait is none
+  expect history("0 queued a; 2001 started a").announcements[0].late_wait == 2001ms
+  expect history("0 queued a; 9000 finished a").announcements[0].late_wait is none
+}

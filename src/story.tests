@@ -1,0 +1,41 @@
+// Lets a test write a terminal's events briefly, as in "0 queued a; 10 started a; 300 word a 1".
+// Times are in milliseconds. Every announcement says "Total dos euros", and its prompt is the first
+// letter of its id.
+import ./log { Action, Entry, Origin, Press, Script, Subject, WordEnd }
+import ./replay { History, Timing }
+import ./stamp { Stamp }
+
+pub fn ms(n: Int) -> Moment { Moment.epoch() + Duration.from_ms(n) }
+
+fn number(text: Str) -> Int { text.to_int() else panic("a story has a bad number") }
+
+fn action(words: [Str]) -> Action {
+  match words {
+    ["queued", id] => :queued(Script {
+      id,
+      prompt: id[..1],
+      text: "Total dos euros",
+      important: Map.of_pairs([("amount", [2, 3])]),
+    })
+    ["started", id] => :started(Subject { id })
+    ["word", id, n] => :word(WordEnd { id, number: number(n) })
+    ["finished", id] => :finished(Subject { id })
+    ["interrupted", id] => :interrupted(Subject { id })
+    ["flushed"] => :flushed
+    ["restarted"] => :restarted
+    ["key", key] => :key(Press { key })
+    else => panic("a story has a bad event")
+  }
+}
+
+pub fn history(story: Str) -> History {
+  var entries = List<Entry>()
+  for event in story.split(';') {
+    words = event.words().list()
+    at = Stamp { moment: ms(number(words[0])), offset: 0 }
+    origin = Origin { file: 0, line: entries.size + 1 }
+    entries.push(Entry { at, action: action(words[1..]), origin })
+  }
+
+  replay.replay(entries, Timing { late_after: 2s, skip_window: 500ms })
+}
