@@ -17,6 +17,13 @@ pub data Announcement {
   late_wait: Duration?,  // This is its whole wait in the queue, if that was too long.
 }
 
+// Returns the labels of the important parts that weren't heard in full.
+pub fn Announcement.missed_labels(self) -> List<Text> {
+  @script.important.filter_map((label, numbers) => {
+    if numbers.any(number => number > @verdict.words_heard) { label } else { none }
+  })
+}
+
 pub data KeyPress { at: Stamp, press: Press }
 
 // Announcements are in the order in which they were queued, and keys in order of time.

@@ -15,3 +15,26 @@ pub Stamp is FromText {
     Stamp { moment: timestamp.moment(), offset }
   }
 }
+
+fn Stamp.wall_clock(self) -> Moment { @moment + Duration.from_seconds(@offset * 60) }
+
+pub fn Stamp.clock_time(self) -> Text {
+  clock = time.time_of_day(@wall_clock())
+  "{clock.hour.zero_pad(2)}:{clock.minute.zero_pad(2)}:{clock.second.zero_pad(2)}.{clock.ms.zero_pad(3)}"
+}
+
+// The date, and the offset that gives its clock times a meaning.
+pub data Day { date: time.Date, offset: time.Offset }
+
+pub fn Stamp.day(self) -> Day { Day { date: time.date(@wall_clock()), offset: @offset } }
+
+pub Day is Shown {
+  fn text(self) -> Text {
+    sign = if @offset < 0 { "-" } else { "+" }
+    minutes = @offset.abs()
+    "{@date} (UTC{sign}{(minutes / 60).zero_pad(2)}:{(minutes % 60).zero_pad(2)})"
+  }
+}
+
+expect Stamp { moment: Moment.epoch(), offset: -210 }.clock_time() == "20:30:00.000"
+expect "{Stamp { moment: Moment.epoch(), offset: -210 }.day()}" == "1969-12-31 (UTC-03:30)"

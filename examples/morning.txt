@@ -1,0 +1,21 @@
+Transcript of madrid-14, 2027-01-05 (UTC+01:00)
+  09:30:00.000 key scan
+  09:30:00.150 "Cupón premiado con" (prize a1, cut off by the terminal)
+    not heard: "veinte euros" (important: amount)
+  09:30:01.600 nothing heard (balance a2, dropped)
+    not heard: "Saldo: ciento diez euros" (important: amount)
+  09:30:01.650 "Batería baja" (battery a3, completed)
+  09:30:04.000 key repeat
+  09:30:04.100 "Batería baja" (battery a4, completed)
+  09:30:07.000 key correct
+  09:30:09.000 key scan
+  09:30:09.150 "Cupón premiado con veinte euros" (prize a5, completed)
+
+Transcript of tenerife-3, 2027-01-05 (UTC+00:00)
+  11:00:00.050 "Bienvenido al sorteo del martes" (welcome b1, completed)
+  11:00:03.400 "Dos cupones, total cuatro euros" (total b2, completed, late after waiting 3.2s)
+  11:01:00.050 "Dos cupones," (total b3, cut off by the vendor's skip)
+    not heard: "total cuatro euros" (important: amount)
+  11:01:00.900 key skip
+  11:01:30.050 "Cupón" (prize b4, unknown)
+    not confirmed: "premiado con veinte euros" (important: amount)

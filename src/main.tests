@@ -1,0 +1,85 @@
+// These tests run the real main on a simulated machine.
+import server/scenarios { CommandResult, run_command, write_file }
+
+const morning_log: Str = embed "../examples/morning.jsonl"
+const morning_report: Str = embed "../examples/morning.txt"
+
+fn with_tool(scene: fn()) {
+  scenarios.run(main, autostart: false, files: [("morning", morning_log)], scene)
+}
+
+// Returns a line of terminal T1's log, at this many seconds past 09:00 UTC.
+fn event(seconds: Str, fields: Str) -> Text {
+  `{"at":"2027-01-05T09:00:` + seconds + `Z","terminal":"T1",` + fields + "}\n"
+}
+
+fn key(seconds: Str, name: Str) -> Text { event(seconds, `"event":"key","key":"` + name + `"`) }
+
+fn transcript_of(input: Str) -> CommandResult { run_command("", input: input) }
+
+const t1_heading = "Transcript of T1, 2027-01-05 (UTC+00:00)\n"
+
+test "the sample log gives the sample report, from a file or standard input" with scenarios {
+  with_tool(() => {
+    expect run_command("morning") == CommandResult { stdout: morning_report }
+    expect run_command("", input: morning_log) == CommandResult { stdout: morning_report }
+  })
+}
+
+test "logs are merged by time, in whatever order they're named" with scenarios {
+  with_tool(() => {
+    lines = morning_log.lines()
+    write_file("first", lines[..5].join("\n"))
+    write_file("second", lines[5..].join("\r\n"))
+    expect run_command("second first") == CommandResult { stdout: morning_report }
+  })
+}
+
+test "times are compared as instants, and shown as the log has them" with scenarios {
+  with_tool(() => {
+    log = key("02", "b") + key("01", "a").replace("05T09:00:01Z", "04T23:00:01-10:00")
+    expect transcript_of(log).stdout
+      == "Transcript of T1, 2027-01-04 (UTC-10:00)\n  23:00:01.000 key a\n\n{t1_heading}  09:00:02.000 key b\n"
+  })
+}
+
+test "the limits for lateness and skips can be changed" with scenarios {
+  with_tool(() => {
+    expect not run_command("morning --late-after 3200ms").stdout.contains("late after")
+    expect run_command("morning --skip-window 39ms").stdout
+      .contains("(total b3, cut off by the terminal)")
+    expect run_command("morning --late-after=-1s").exit_code == 2
+  })
+}
+
+test "bad lines are named, and the rest is still reported" with scenarios {
+  with_tool(() => {
+    log = event("00", `"event":"finished","id":"z"`) + "\n" + key("01", "5") + `{"at":`
+    expect transcript_of(log) == CommandResult {
+      exit_code: 1,
+      stdout: "{t1_heading}  09:00:01.000 key 5\n",
+      stderr: """
+        heard: standard input:1: announcement z wasn't queued earlier in the log
+        heard: standard input:4: must be JSON, but ends too soon
+
+        """,
+    }
+
+    write_file("bad", "[]")
+    expect run_command("morning bad").stderr == "heard: bad:1: must be an object\n"
+  })
+}
+
+test "a log that can't be read gives no report" with scenarios {
+  with_tool(() => {
+    expect run_command("morning x")
+      == CommandResult { exit_code: 2, stderr: "heard: \"x\": no such file or folder\n" }
+  })
+}
+
+test "a log can't forge a line or control the screen" with scenarios {
+  with_tool(() => {
+    expect transcript_of(key("01", `a\nb\u001b[2J`)).stdout
+      == "{t1_heading}  09:00:01.000 key a\u{fffd}b\u{fffd}[2J\n"
+  })
+}
