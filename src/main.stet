@@ -2,6 +2,7 @@
 import cli
 import io
 import system
+import ./episodes
 import ./log { Origin }
 import ./logbook { Findings, Logbook }
 import ./page { Page }
@@ -14,14 +15,18 @@ const exit_output_lost: u8 = 3
 
 type Span = Duration where it >= 0s, "can't be negative"
 
+type Section = episodes | transcripts
+
 // Reconstructs what vendors heard from the logs of their talking terminals.
 data Options {
   logs: List<cli.File>,       // logs in JSON Lines, or else standard input
+  show: List<Section>,        // print only this section; can be repeated
   late_after: Span = 2s,      // the longest wait in the queue that isn't late
   skip_window: Span = 500ms,  // how soon after the skip key an interruption is the vendor's
+  episode_gap: Span = 20s,    // the longest pause within an episode of confusion
 }
 
-Options is cli.Cli { logs as "LOG" }
+Options is cli.Cli { logs as "LOG", show as "--show" }
 
 fn read_log(edit book: Logbook, take reader: io.Reader, file: Size) {
   var line_number = 0
@@ -38,9 +43,16 @@ fn read_logs(logs: [cli.File]) -> Logbook {
   book
 }
 
-fn report(findings: Findings) -> Page {
+fn report(findings: Findings, options: Options) -> Page {
   var output = Page()
-  for terminal in findings.terminals { transcript.write(edit output, terminal) }
+  for section in Section.all {
+    if not options.show.is_empty() and not options.show.has(section) { continue }
+    match section {
+      :episodes => episodes.write(edit output, findings.terminals, options.episode_gap)
+      :transcripts => for terminal in findings.terminals { transcript.write(edit output, terminal) }
+    }
+  }
+
   output
 }
 
@@ -62,7 +74,7 @@ fn main() -> u8 {
     complain("{file}:{problem.origin.line}: {problem.reason}")
   }
 
-  io.with_stdout(add => add(report(findings).text)) catch e {
+  io.with_stdout(add => add(report(findings, options).text)) catch e {
     return io.report(exit_output_lost, "heard: the report is incomplete: {e}")
   }
 

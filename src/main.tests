@@ -15,7 +15,7 @@ fn event(seconds: Str, fields: Str) -> Text {
 
 fn key(seconds: Str, name: Str) -> Text { event(seconds, `"event":"key","key":"` + name + `"`) }
 
-fn transcript_of(input: Str) -> CommandResult { run_command("", input: input) }
+fn transcript_of(input: Str) -> CommandResult { run_command("--show transcripts", input: input) }
 
 const t1_heading = "Transcript of T1, 2027-01-05 (UTC+00:00)\n"
 
@@ -49,6 +49,19 @@ test "the limits for lateness and skips can be changed" with scenarios {
     expect run_command("morning --skip-window 39ms").stdout
       .contains("(total b3, cut off by the terminal)")
     expect run_command("morning --late-after=-1s").exit_code == 2
+  })
+}
+
+test "a shorter gap splits an episode" with scenarios {
+  with_tool(() => {
+    expect run_command("morning --show episodes --episode-gap 2s").stdout == """
+      Episodes of confusion
+      1. madrid-14, 2027-01-05 (UTC+01:00) at 09:30:04.000: 1 repeat request and 0 corrections
+        No announcement that went wrong is linked to it.
+      2. madrid-14, 2027-01-05 (UTC+01:00) at 09:30:07.000: 0 repeat requests and 1 correction
+        No announcement that went wrong is linked to it.
+
+      """
   })
 }
 

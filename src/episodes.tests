@@ -1,0 +1,40 @@
+import ./story { history }
+
+fn sizes(events: Str) -> List<Int> {
+  group(history(events).keys, 20s).map(episode => episode.presses.size)
+}
+
+// Lists the ids of each episode's suspects.
+fn suspect_ids(events: Str) -> List<Text> {
+  found = history(events)
+  suspects(found, group(found.keys, 20s), 20s)
+    .map(announcements => announcements.map(announcement => announcement.script.id).join(" "))
+}
+
+test "an episode goes on while presses are no further apart than the gap" {
+  expect sizes("0 key repeat; 20000 key correct; 40000 key repeat; 60001 key repeat") == [3, 1]
+  expect sizes("5 key repeat; 5 key repeat") == [2]
+}
+
+test "other keys neither start, end nor prolong an episode" {
+  expect sizes("0 key skip; 1 key 5").is_empty()
+  expect sizes("0 key repeat; 10 key confirm; 20 key correct") == [2]
+  expect sizes("0 key repeat; 15000 key 5; 30000 key repeat") == [1, 1]
+}
+
+test "the gap is measured from the end of an announcement that went wrong" {
+  cut = "0 queued a; 0 started a; 5000 flushed"
+  expect suspect_ids("{cut}; 25000 key repeat") == ["a"]
+  expect suspect_ids("{cut}; 25001 key repeat") == [""]
+}
+
+test "an announcement that went well, or came afterward, is no suspect" {
+  expect suspect_ids("0 queued a; 900 finished a; 1000 key repeat; 1001 queued b; 1002 flushed")
+    == [""]
+}
+
+test "an announcement that's still waiting is a suspect, but only once" {
+  expect suspect_ids(
+    "0 queued a; 1000 key repeat; 30000 key repeat; 31000 started a; 32000 finished a"
+  ) == ["a", ""]
+}
