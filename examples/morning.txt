@@ -1,3 +1,15 @@
+Prompts whose important words most often went unspoken
+1. balance: unspoken in 1 of 1 announcement
+  words lost: amount (1)
+  how: dropped (1)
+2. prize: unspoken in 1 of 3 announcements
+  words lost: amount (1)
+  how: cut off by the terminal (1)
+  not counted: unknown (1)
+3. total: unspoken in 0 of 2 announcements
+  not counted: skipped by the vendor (1)
+  timing: started late (1)
+
 Episodes of confusion
 1. madrid-14, 2027-01-05 (UTC+01:00) at 09:30:04.000: 1 repeat request and 1 correction in 3s
   09:30:00.150 "Cupón premiado con" (prize a1, cut off by the terminal)

@@ -1,6 +1,6 @@
 // Gathers the lines of all the logs, and files their events by terminal.
 import ./log { Entry, Origin, Problem }
-import ./replay { History, Timing }
+import ./replay { Announcement, History, Timing }
 
 pub type Logbook { entries: Map<Text, List<Entry>>, problems: List<Problem> }
 
@@ -8,6 +8,15 @@ pub data Terminal { name: Text, history: History }
 
 // Terminals are in order of name, and problems in the order of the input.
 pub data Findings { terminals: List<Terminal>, problems: List<Problem> }
+
+pub fn Findings.announcements(self) -> List<read Announcement> {
+  var all = List<read Announcement>()
+  for terminal in @terminals {
+    for announcement in terminal.history.announcements { all.push(announcement) }
+  }
+
+  all
+}
 
 pub fn Logbook.new() -> Logbook { Logbook { entries: Map(), problems: [] } }
 

@@ -6,6 +6,7 @@ import ./episodes
 import ./log { Origin }
 import ./logbook { Findings, Logbook }
 import ./page { Page }
+import ./ranking
 import ./replay { Timing }
 import ./transcript
 
@@ -15,7 +16,7 @@ const exit_output_lost: u8 = 3
 
 type Span = Duration where it >= 0s, "can't be negative"
 
-type Section = episodes | transcripts
+type Section = ranking | episodes | transcripts
 
 // Reconstructs what vendors heard from the logs of their talking terminals.
 data Options {
@@ -48,6 +49,7 @@ fn report(findings: Findings, options: Options) -> Page {
   for section in Section.all {
     if not options.show.is_empty() and not options.show.has(section) { continue }
     match section {
+      :ranking => ranking.write(edit output, findings.announcements())
       :episodes => episodes.write(edit output, findings.terminals, options.episode_gap)
       :transcripts => for terminal in findings.terminals { transcript.write(edit output, terminal) }
     }

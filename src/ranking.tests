@@ -1,0 +1,42 @@
+import ./logbook { Findings, Terminal }
+import ./story { history }
+
+fn rows_of(events: Str) -> List<Row> {
+  findings = Findings {
+    terminals: [Terminal { name: "T1", history: history(events) }],
+    problems: [],
+  }
+
+  rank(findings.announcements())
+}
+
+fn order(events: Str) -> Text { rows_of(events).map(row => row.prompt).join(" ") }
+
+test "the count decides, then the share, and then the name" {
+  expect order("0 queued a; 0 queued b1; 0 queued b2; 0 queued b3; 1 finished b3; 2 flushed")
+    == "b a"
+  expect order("0 queued a1; 0 queued a2; 0 queued b; 1 finished a2; 2 flushed") == "b a"
+  expect order("0 queued b; 0 queued a; 2 flushed") == "a b"
+}
+
+test "skips and unknown endings don't raise a prompt's rank" {
+  rows =
+    rows_of("0 queued a1; 0 started a1; 5 key skip; 6 flushed; 7 queued b; 8 flushed; 9 queued a2")
+  expect rows == [
+    Row {
+      prompt: "b",
+      tally: Tally { total: 1, dropped: 1, labels: Map.of_pairs([("amount", 1)]) },
+    },
+    Row { prompt: "a", tally: Tally { total: 2, skipped: 1, unknown: 1 } },
+  ]
+}
+
+test "half an amount is a lost amount" {
+  expect rows_of("0 queued a; 600 word a 2; 700 flushed")[0].tally.cut_off == 1
+}
+
+test "a cut after the important words costs nothing" {
+  var announcement = copy history("0 queued a; 600 word a 2; 700 flushed").announcements[0]
+  announcement.script.important = Map.of_pairs([("amount", [2])])
+  expect fate_of(announcement) == :heard
+}
