@@ -1,3 +1,11 @@
+Summary of 9 announcements on 2 terminals
+  completed: 5
+  cut off by the terminal: 1
+  cut off by the vendor's skip: 1
+  dropped: 1
+  unknown: 1
+Of these, 1 started late.
+
 Prompts whose important words most often went unspoken
 1. balance: unspoken in 1 of 1 announcement
   words lost: amount (1)

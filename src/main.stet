@@ -8,6 +8,7 @@ import ./logbook { Findings, Logbook }
 import ./page { Page }
 import ./ranking
 import ./replay { Timing }
+import ./summary
 import ./transcript
 
 const exit_bad_lines: u8 = 1
@@ -16,7 +17,7 @@ const exit_output_lost: u8 = 3
 
 type Span = Duration where it >= 0s, "can't be negative"
 
-type Section = ranking | episodes | transcripts
+type Section = summary | ranking | episodes | transcripts
 
 // Reconstructs what vendors heard from the logs of their talking terminals.
 data Options {
@@ -49,6 +50,7 @@ fn report(findings: Findings, options: Options) -> Page {
   for section in Section.all {
     if not options.show.is_empty() and not options.show.has(section) { continue }
     match section {
+      :summary => summary.write(edit output, findings)
       :ranking => ranking.write(edit output, findings.announcements())
       :episodes => episodes.write(edit output, findings.terminals, options.episode_gap)
       :transcripts => for terminal in findings.terminals { transcript.write(edit output, terminal) }

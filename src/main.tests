@@ -83,6 +83,36 @@ test "bad lines are named, and the rest is still reported" with scenarios {
   })
 }
 
+test "the summary says when lines were bad" with scenarios {
+  with_tool(() => {
+    expect run_command("--show summary", input: "?\n?").stdout
+      .ends_with("The logs have a problem on 2 lines, so this report may be incomplete.\n")
+  })
+}
+
+test "an empty log gives an empty report" with scenarios {
+  with_tool(() => {
+    expect run_command("", input: "") == CommandResult {
+      stdout: """
+        Summary of 0 announcements on 0 terminals
+          completed: 0
+          cut off by the terminal: 0
+          cut off by the vendor's skip: 0
+          dropped: 0
+          unknown: 0
+        Of these, 0 started late.
+
+        Prompts whose important words most often went unspoken
+        No announcement has important words.
+
+        Episodes of confusion
+        None.
+
+        """,
+    }
+  })
+}
+
 test "a log that can't be read gives no report" with scenarios {
   with_tool(() => {
     expect run_command("morning x")
