@@ -35,6 +35,20 @@ test "logs are merged by time, in whatever order they're named" with scenarios {
   })
 }
 
+test "an event that's in two logs counts once, but twice in one log counts twice" with scenarios {
+  with_tool(() => {
+    lines = morning_log.lines()
+    write_file("first", lines[..15].join("\n"))
+    write_file("second", lines[5..].join("\n"))
+    arguments = each("first second", "second first", "morning morning")
+    expect run_command(arguments) == CommandResult { stdout: morning_report }
+
+    write_file("twice", key("01", "5").repeat(2))
+    expect run_command("twice twice --show transcripts").stdout
+      == t1_heading + "  09:00:01.000 key 5\n".repeat(2)
+  })
+}
+
 test "times are compared as instants, and shown as the log has them" with scenarios {
   with_tool(() => {
     log = key("02", "b") + key("01", "a").replace("05T09:00:01Z", "04T23:00:01-10:00")
