@@ -5,7 +5,17 @@ import ./replay { Announcement }
 // What became of an announcement's important words, taken together.
 type Fate = heard | cut_off | dropped | skipped | unknown
 
+spec fn is_terminals_loss(announcement: Announcement) -> Bool {
+  announcement.verdict.outcome is :cut_off(:terminal) | :dropped
+    and any _, numbers in announcement.script.important {
+      any number in numbers { number > announcement.verdict.words_heard }
+    }
+}
+
 fn fate_of(announcement: Announcement) -> Fate {
+  // The terminal is blamed exactly when it cut off or dropped an important word.
+  claim (result is :cut_off | :dropped) == is_terminals_loss(announcement)
+
   if announcement.missed_labels().is_empty() { return :heard }
   match announcement.verdict.outcome {
     :completed => :heard
@@ -30,6 +40,8 @@ data Tally {
 fn Tally.unspoken(self) -> Int { @cut_off + @dropped }
 
 fn Tally.add(edit self, announcement: Announcement) {
+  claim @unspoken() == (old self).unspoken() + Int(is_terminals_loss(announcement))
+
   @total += 1
   if announcement.late_wait is not none { @late += 1 }
   fate = fate_of(announcement)
@@ -48,10 +60,30 @@ fn Tally.add(edit self, announcement: Announcement) {
 
 data Row { prompt: Text, tally: Tally }
 
+spec fn losses(announcements: [read Announcement], prompt: Str) -> Int {
+  announcements.count(each_one => each_one.script.prompt == prompt and is_terminals_loss(each_one))
+}
+
 // Of two prompts with the same count, the rarer one failed in a larger share of its announcements.
 fn rank(announcements: [read Announcement]) -> List<Row> {
+  claim every i in 1..result.size { result[i - 1].tally.unspoken() >= result[i].tally.unspoken() }
+  claim every row in result { row.tally.unspoken() == losses(announcements, row.prompt) }
+  claim every announcement in announcements {
+    if is_terminals_loss(announcement) {
+      any row in result { row.prompt == announcement.script.prompt }
+    }
+  }
+
   var tallies = Map<Text, Tally>()
-  for announcement in announcements {
+  for done, announcement in announcements {
+    invariant every prompt: Text {
+      (tallies.get(prompt)?.unspoken() else 0) == losses(announcements[..done], prompt)
+    }
+
+    invariant every earlier in announcements[..done] {
+      if is_terminals_loss(earlier) { tallies.has(earlier.script.prompt) }
+    }
+
     if announcement.script.important.is_empty() { continue }
     tallies.get_or_insert(announcement.script.prompt, Tally {}).add(announcement)
   }

@@ -60,10 +60,21 @@ table Conflict      | text: Str {
   word_out_of_range | "doesn't have that many words"
 }
 
+spec fn Queue.ids(self) -> [Text] { @tracked.map(tracked => tracked.script.id) }
+
+spec fn queued_ids(entries: [Entry]) -> [Text] {
+  entries.filter_map(entry => if entry.action is :queued(script) { script.id } else { none })
+}
+
 // `entries` have to be in order of time.
 pub fn replay(entries: [Entry], timing: Timing) -> History {
+  // Whatever else the log holds, each announcement that's queued is reported once.
+  claim result.announcements.map(announcement => announcement.script.id) == queued_ids(entries)
+
   var queue = Queue {}, keys = List<KeyPress>(), problems = List<Problem>()
-  for entry in entries {
+  for done, entry in entries {
+    invariant queue.ids() == queued_ids(entries[..done])
+
     if entry.action is :key(press) { keys.push(KeyPress { at: entry.at, press }) }
     queue.apply(entry.action, entry.at) catch conflict {
       id = entry.action.id() else panic("only an event with an id can conflict")
@@ -78,6 +89,9 @@ pub fn replay(entries: [Entry], timing: Timing) -> History {
 }
 
 fn Queue.apply(edit self, action: Action, at: Stamp) {
+  claim @ids()
+    == if action is :queued(script) { (old self).ids() + [script.id] } else { (old self).ids() }
+
   match action {
     :queued(script) => @enqueue(script, at)
     :started(subject) => @start(subject.id, at)
