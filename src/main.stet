@@ -22,7 +22,7 @@ type Section = summary | ranking | episodes | transcripts
 // Reconstructs what vendors heard from the logs of their talking terminals.
 data Options {
   logs: List<cli.File>,       // logs in JSON Lines, or else standard input
-  show: List<Section>,        // print only this section; can be repeated
+  show: List<Section>,        // print only this section
   late_after: Span = 2s,      // the longest wait in the queue that isn't late
   skip_window: Span = 500ms,  // how soon after the skip key an interruption is the vendor's
   episode_gap: Span = 20s,    // the longest pause within an episode of confusion
