@@ -3,6 +3,8 @@
 ## Open questions about the spec
 - **What do the real logs look like?** SPEC.md gives no format, so README.md defines one. Real logs
   will need converting, or src/log.stet will need changing.
+- **Does the speech engine log every word?** For now, it's taken to. If it doesn't, an interrupted
+  announcement loses all the words after the last one that was logged, and the ranking overcounts.
 - **How late is too late?** For now, an announcement is late if it starts more than 2 s after it was
   queued. Being late isn't a fifth outcome: a late announcement still ends in one of the four.
 - **How is a deliberate skip recognized?** For now, the skip key went down while that announcement
@@ -18,7 +20,31 @@
 1. A word is never shown as heard unless the log says that it finished before the interruption.
 2. Every queued announcement is reported once, as completed, cut off, dropped or unknown.
 3. A vendor's skip is never blamed on the terminal, nor the terminal's interruption on the vendor.
-4. A gap in the log is never passed off as words that were heard, or as words that went unspoken.
+4. When the log doesn't show how an announcement ended, its missing words count neither as heard nor
+   as unspoken.
 5. Every repeat request and correction is in exactly one episode.
 6. A prompt never ranks below one whose important words went unspoken less often.
 7. A line that can't be used is never passed over in silence.
+
+## Other rules
+- A word that ends at the very instant of the interruption isn't heard.
+- An announcement that's interrupted after its last word is completed. Only its first interruption
+  counts.
+- A `word` or `finished` with no `started` implies a start, but can't make the announcement late.
+- What's still open at a restart or at the log's end is unknown. A restart forgets all ids.
+- If another announcement has taken over the voice, a later flush isn't blamed for the earlier one,
+  which is unknown.
+- An id belongs to one terminal. It may be used again, and then means the newer announcement. If the
+  older one hadn't ended, it's unknown, and the line is reported.
+- An announcement that's spoken after it was dropped is unknown, and the line is reported.
+- A line is also reported for an id that wasn't queued, a second start, or a word past the text's end.
+- Blank lines and unknown fields are ignored. An unknown event is a bad line.
+- Each terminal's events are put in order of time, and ties keep the order of the files and lines.
+  Times are shown with the offset that the log gave them.
+- An event that's in two files counts once. Twice in one file, it counts twice.
+- An episode lists the announcements that were late or not completed, and were waiting or being
+  spoken during it or in the gap before it. Each is listed under the first episode that fits.
+- The ranking leaves out announcements with no important words. Losing part of an amount is losing
+  the amount, and an announcement counts once however many parts it lost. Prompts that tie in count
+  and in total are in order of name.
+- Control characters from a log are replaced in the report.
