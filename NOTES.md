@@ -10,6 +10,10 @@
 - **How is a deliberate skip recognized?** For now, the skip key went down while that announcement
   was being spoken, and it was interrupted within 500 ms. Any other key that causes an interruption,
   even repeat, counts as the terminal's doing.
+- **What if an announcement starts while another is being spoken?** For now, a terminal has one
+  voice, and the newer one takes it over. A skip is then of the newer one alone. If the log goes on
+  to interrupt the earlier one by its id, the terminal cut it off. Its words that were logged in
+  between count as heard, though they may only be late reports.
 - **If a skip also clears the queue, did the vendor skip what was waiting?** For now, no. They never
   heard it begin, so it's dropped, and counts against the terminal.
 - **Does "most often" mean a count or a share?** For now the count, and the share breaks ties.
@@ -34,6 +38,9 @@
 - What's still open at a restart or at the log's end is unknown. A restart forgets all ids.
 - If another announcement has taken over the voice, a later flush isn't blamed for the earlier one,
   which is unknown.
+- An announcement that was taken over has the voice again, and can be skipped, if it starts again or
+  has a word after the other one has ended. A later flush still leaves it unknown.
+- A skip at the very instant of a start is of the announcement before.
 - An id belongs to one terminal. It may be used again, and then means the newer announcement. If the
   older one hadn't ended, it's unknown, and the line is reported.
 - An announcement that's spoken after it was dropped is unknown, and the line is reported.

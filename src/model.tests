@@ -79,20 +79,56 @@ fn most_words(lines: [Line], id: Id) -> Int {
   lines.filter_map(line => line.speech(id)).max() else 0
 }
 
-// A line takes over the voice if it's a start, or is progress of something that hadn't begun.
-fn takes_over(lines: [Line], position: Size) -> Bool {
-  if lines[position].event is :started(_) { return true }
-  Id.all.any(id => {
-    if lines[position].speech(id) is none { return false }
-    queued = lines[..position].find_last_where(line => line.event == :queued(id)) else return false
-    since = lines[queued..position]
-    stop = since.find_where(line => line.stops(id)) else since.size
-    not since.any(line => line.event == :restarted)
-      and since[..stop].all(line => line.speech(id) is none)
+// Returns the line that queued what `id` means at this position, unless a restart has forgotten it.
+fn meaning(lines: [Line], position: Size, id: Id) -> Size? {
+  last = try lines[..position].find_last_where(line => {
+    line.event == :queued(id) or line.event == :restarted
   })
+
+  if lines[last].event == :restarted { none } else { last }
 }
 
-fn model(lines: [Line], queued: Size, id: Id) -> Told {
+// At this line, an announcement took the voice. It's known by the line that queued it, if any.
+data Turn { position: Size, id: Id, queued: Size? }
+
+// Says whether a line before `end` has the last word or the interruption of the turn's speaker.
+fn Turn.is_over(self, lines: [Line], end: Size) -> Bool {
+  for position in @position..end {
+    line = lines[position]
+    is_end = line.speech(@id) == 3 or line.event == :interrupted(@id)
+    if is_end and @queued is not none and meaning(lines, position, @id) == @queued { return true }
+  }
+
+  false
+}
+
+// A line takes the voice if it's a start, or is progress of something that hadn't begun. Progress
+// of something that's still open also takes it back, once the latest turn is over.
+fn turns_in(lines: [Line]) -> List<Turn> {
+  var turns = List<Turn>()
+  for position, line in lines {
+    id = Id.all.first_where(id => line.speech(id) is not none) else continue
+    turn = Turn { position, id, queued: meaning(lines, position, id) }
+    if line.event is not :started(_) {
+      queued = turn.queued else continue
+      since = lines[queued..position]
+      stop = since.find_where(earlier => earlier.stops(id))
+      has_begun = since[..stop else since.size].any(earlier => earlier.speech(id) is not none)
+      resumes = stop is none and turns.last() is some(latest) and latest.is_over(lines, position)
+      if has_begun and not resumes { continue }
+    }
+
+    turns.push(turn)
+  }
+
+  turns
+}
+
+fn unexplained(words_heard: Int, is_late: Bool) -> Told {
+  Told { outcome: if words_heard == 3 { :completed } else { :unknown }, words_heard, is_late }
+}
+
+fn model(lines: [Line], turns: [Turn], queued: Size, id: Id) -> Told {
   rest = lines[queued + 1..]
   end = rest.find_where(line => line.event == :queued(id) or line.event == :restarted)
   life = rest[..end else rest.size]
@@ -101,29 +137,27 @@ fn model(lines: [Line], queued: Size, id: Id) -> Told {
   first = open.first_where(line => line.speech(id) is not none)
   is_late = first is some(line) and line.event is :started(_) and line.at - lines[queued].at > 2000
 
-  unexplained = Told {
-    outcome: if most_words(open, id) == 3 { :completed } else { :unknown },
-    words_heard: most_words(open, id),
-    is_late,
-  }
-
-  stop_position = stop else return unexplained
-  last = open.find_last_where(line => line.speech(id) is not none) else {
-    if life.any(line => line.speech(id) is not none) { return unexplained }
+  stop_position = stop else return unexplained(most_words(open, id), is_late)
+  began = open.find_where(line => line.speech(id) is not none) else {
+    if life.any(line => line.speech(id) is not none) { return unexplained(0, is_late) }
     return Told { outcome: :dropped, words_heard: 0, is_late }
   }
 
-  if life[stop_position].event == :flushed {
-    for i in last + 1..stop_position {
-      if takes_over(lines, queued + 1 + i) { return unexplained }
-    }
-  }
-
-  began = first?.at else panic("what has a last sign of speech has a first")
   stopped = life[stop_position].at
   words_heard = most_words(life.filter(line => line.at < stopped), id)
+  is_overtaken = turns.any(turn => {
+    turn.queued != queued and began < turn.position - (queued + 1) < stop_position
+  })
+
+  if is_overtaken and life[stop_position].event == :flushed {
+    return unexplained(words_heard, is_late)
+  }
+
   is_skipped = lines.any(line => {
-    line.event == :skip and line.at > began and 0 <= stopped - line.at <= 500
+    line.event == :skip
+      and 0 <= stopped - line.at <= 500
+      and turns.last_where(turn => lines[turn.position].at < line.at) is some(heard)
+      and heard.queued == queued
   })
 
   cause: speech.Cause = if is_skipped { :vendor } else { :terminal }
@@ -134,16 +168,21 @@ fn model(lines: [Line], queued: Size, id: Id) -> Told {
   }
 }
 
+fn modeled(lines: [Line]) -> List<Told> {
+  turns = turns_in(lines)
+  var told = List<Told>()
+  for position, line in lines {
+    if line.event is :queued(id) { told.push(model(lines, turns, position, id)) }
+  }
+
+  told
+}
+
 test "the queue agrees with a model that reads the log for each announcement" (
   steps: List<(Pause, Event)>,
 ) {
   lines = log_of(steps)
-  var expected = List<Told>()
-  for position, line in lines {
-    if line.event is :queued(id) { expected.push(model(lines, position, id)) }
-  }
-
-  expect replayed(lines) == expected
+  expect replayed(lines) == modeled(lines)
 }
 
 test "keys change only who gets the blame, and with no keys the vendor gets none" (

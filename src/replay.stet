@@ -2,6 +2,7 @@
 import ./log { Action, Entry, Press, Problem, Script }
 import ./speech { Evidence, Progress, Skips, Verdict }
 import ./stamp { Stamp }
+import ./voice { Voice }
 
 pub data Timing {
   late_after: Duration,  // An announcement that waits longer than this is late.
@@ -40,15 +41,16 @@ data Tracked {
   queued: Moment,
   at: Stamp,
   last_sign: Moment,
-  wait: Duration? = none,  // This stays none if the log doesn't have the start.
-  turn: Int = 0,           // This was the queue's turn at the announcement's last sign of speech.
+  wait: Duration? = none,      // This stays none if the log doesn't have the start.
+  skips: List<Moment> = [],    // The skip key was pressed at these times, while it had the voice.
+  is_overtaken: Bool = false,  // Another announcement has taken the voice from it.
 }
 
 type Queue {
   tracked: List<Tracked> = [],
   by_id: Map<Text, Size> = Map(),
   cleared: Size = 0,  // The announcements before this position were ended by a flush or a restart.
-  turn: Int = 0,      // This counts the times that an announcement has taken over the voice.
+  voice: Voice = Voice(),
 }
 
 // The ways in which an event can contradict those before it.
@@ -82,9 +84,7 @@ pub fn replay(entries: [Entry], timing: Timing) -> History {
     }
   }
 
-  skip_times = keys.filter(key => key.press.purpose() == :skip).map(key => key.at.moment)
-  skips = Skips(skip_times, timing.skip_window)
-  announcements = queue.tracked.map(tracked => tracked.conclude(skips, timing.late_after))
+  announcements = queue.tracked.map(tracked => tracked.conclude(timing))
   History { announcements, keys, problems }
 }
 
@@ -97,10 +97,10 @@ fn Queue.apply(edit self, action: Action, at: Stamp) {
     :started(subject) => @start(subject.id, at)
     :word(end) => @advance(end.id, end.number, at)
     :finished(subject) => @advance(subject.id, @tracked[@find(subject.id)].evidence.word_count, at)
-    :interrupted(subject) => @tracked[@find(subject.id)].interrupt(at)
+    :interrupted(subject) => @interrupt(subject.id, at)
     :flushed => @flush(at)
     :restarted => @restart()
-    :key(_) => {}
+    :key(press) => if press.purpose() == :skip { @skip(at.moment) }
   }
 }
 
@@ -122,34 +122,51 @@ fn Queue.enqueue(edit self, script: Script, at: Stamp) {
 }
 
 fn Queue.start(edit self, id: Str, at: Stamp) {
-  @turn += 1  // Even an announcement that isn't known takes over the voice.
+  @pass_voice(@by_id.get(id), at)  // Even an announcement that isn't known takes over the voice.
   edit tracked = @tracked[@find(id)]
   is_again = tracked.evidence.began is not none
-  tracked.speak(at, @turn)
+  tracked.speak(at)
   if is_again { fail Conflict.started_twice }
   if tracked.evidence.stop is none { tracked.wait = at.moment - tracked.queued }
 }
 
 // Records that the first `words` words have been spoken, which implies a start if none was logged.
 fn Queue.advance(edit self, id: Str, words: Size, at: Stamp) {
-  edit tracked = @tracked[@find(id)]
-  if words > tracked.evidence.word_count { fail Conflict.word_out_of_range }
-  if tracked.evidence.began is none { @turn += 1 }
-  tracked.speak(at, @turn)
+  position = @find(id)
+  word_count = @tracked[position].evidence.word_count
+  if words > word_count { fail Conflict.word_out_of_range }
+
+  // While another announcement is being spoken, a word is only a late report, and not a return.
+  resumes = @voice.is_free and @tracked[position].evidence.stop is none
+  if @tracked[position].evidence.began is none or resumes { @pass_voice(position, at) }
+  if words == word_count { @voice.release(position) }
+
+  edit tracked = @tracked[position]
+  tracked.speak(at)
   if tracked.evidence.stop is not some(:lost) {
     tracked.evidence.progress.push(Progress { at: at.moment, words })
   }
 }
 
+fn Queue.pass_voice(edit self, to: Size?, at: Stamp) {
+  if @voice.holder is some(holder) and to != holder { @tracked[holder].is_overtaken = true }
+  @voice.pass(to, at.moment)
+}
+
+// A press goes to the one announcement that the vendor was hearing, so it can't explain two.
+fn Queue.skip(edit self, pressed: Moment) {
+  if @voice.holder_before(pressed) is some(holder) { @tracked[holder].skips.push(pressed) }
+}
+
+fn Queue.interrupt(edit self, id: Str, at: Stamp) {
+  position = @find(id)
+  @tracked[position].interrupt(at)
+  @voice.release(position)
+}
+
 // Interrupts what's being spoken and all that's waiting.
 fn Queue.flush(edit self, at: Stamp) {
-  for edit tracked in @tracked[@cleared..] {
-    // If another announcement has taken over since, this one had already ended, in a way that the
-    // log doesn't show.
-    is_overtaken = tracked.evidence.began is not none and tracked.turn < @turn
-    if is_overtaken { tracked.lose() } else { tracked.interrupt(at) }
-  }
-
+  for edit tracked in @tracked[@cleared..] { tracked.flush(at) }
   @cleared = @tracked.size
 }
 
@@ -164,10 +181,10 @@ fn Tracked.has_ended(self) -> Bool {
   @evidence.stop is not none or @evidence.progress.any(step => step.words == @evidence.word_count)
 }
 
-fn Tracked.speak(edit self, at: Stamp, turn: Int) {
+fn Tracked.speak(edit self, at: Stamp) {
   if @evidence.stop is none {
     if @evidence.began is none { (@evidence.began, @at) = (at.moment, at) }
-    (@last_sign, @turn) = (at.moment, turn)
+    @last_sign = at.moment
   } else if @evidence.began is none and @evidence.stop is some(:interrupted(_)) {
     @evidence.stop = :lost
     fail Conflict.spoken_after_drop
@@ -181,17 +198,28 @@ fn Tracked.interrupt(edit self, at: Stamp) {
   if @evidence.began is none { (@at, @last_sign) = (at, at.moment) }
 }
 
+// One that was overtaken had already ended, in a way that the log doesn't show. Even so, a word of
+// it that ends at the instant of the flush isn't heard.
+fn Tracked.flush(edit self, at: Stamp) {
+  if @is_overtaken and @evidence.stop is none {
+    @evidence.progress.retain(step => step.at < at.moment)
+    @lose()
+  } else {
+    @interrupt(at)
+  }
+}
+
 fn Tracked.lose(edit self) {
   if @evidence.stop is none { @evidence.stop = :lost }
 }
 
-fn Tracked.conclude(self, skips: Skips, late_after: Duration) -> Announcement {
-  verdict = speech.judge(@evidence, skips)
+fn Tracked.conclude(self, timing: Timing) -> Announcement {
+  verdict = speech.judge(@evidence, Skips(@skips, timing.skip_window))
   ended = match (verdict.outcome, @evidence.stop) {
     (:cut_off(_), some(:interrupted(at))) => at
     else => @last_sign
   }
 
-  late_wait = if @wait is some(wait) and wait > late_after { wait } else { none }
+  late_wait = if @wait is some(wait) and wait > timing.late_after { wait } else { none }
   Announcement { script: @script, verdict, queued: @queued, at: @at, ended, late_wait }
 }

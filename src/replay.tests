@@ -68,6 +68,39 @@ test "an interruption that's logged just after the next start still counts" {
     == "cut_off(terminal) 1; completed 3"
 }
 
+const overtaken = "0 queued a; 100 started a; 400 word a 1; 500 queued b; 500 started b"
+
+test "a late word doesn't take the voice back, so the skip is of the newer announcement alone" {
+  expect told("{overtaken}; 520 word a 2; 1000 key skip; 1020 flushed")
+    == "unknown 2; cut_off(vendor) 0"
+  expect told("{overtaken}; 520 word a 2; 1000 key skip; 1020 interrupted a; 1020 interrupted b")
+    == "cut_off(terminal) 2; cut_off(vendor) 0"
+}
+
+test "one skip doesn't explain two interruptions" {
+  expect told("{overtaken}; 1000 key skip; 1020 interrupted b; 1020 interrupted a")
+    == "cut_off(terminal) 1; cut_off(vendor) 0"
+}
+
+test "a skip up to the instant of a takeover is of the earlier announcement" {
+  events = each("400 key skip; 400 started b", "400 started b; 400 key skip")
+  expect told("{speaking}; 310 queued b; {events}; 410 interrupted a; 420 interrupted b")
+    == "cut_off(vendor) 1; cut_off(terminal) 0"
+}
+
+test "an announcement that goes on after another has ended can be skipped" {
+  ended = "{overtaken}; 700 finished b"
+  expect told("{ended}; 900 word a 2; 1000 key skip; 1020 interrupted a")
+    == "cut_off(vendor) 2; completed 3"
+  expect told("{ended}; 1000 key skip; 1020 interrupted a") == "cut_off(terminal) 1; completed 3"
+  expect told("{ended}; 900 word a 2; 1000 key skip; 1020 flushed") == "unknown 2; completed 3"
+}
+
+test "an overtaken announcement's word at the instant of a flush isn't heard" {
+  events = each("900 finished a; 900 flushed", "900 flushed; 900 finished a")
+  expect told("{overtaken}; {events}") == "unknown 1; cut_off(terminal) 0"
+}
+
 test "an id can be used again once its announcement has ended" {
   expect told("{speaking}; 900 finished a; 1000 queued a; 1100 flushed") == "completed 3; dropped 0"
 }

@@ -21,7 +21,7 @@ pub type Outcome = completed | cut_off(Cause) | dropped | unknown
 // Speech runs in order, so the words that were heard are always the first ones.
 pub data Verdict { outcome: Outcome, words_heard: Size }
 
-// The times at which a terminal's skip key was pressed.
+// The times at which the skip key was pressed while an announcement had the voice.
 pub type Skips { times: List<Moment>, window: Duration }
   claim @times.is_sorted()
 
