@@ -204,3 +204,35 @@ test "a log that breaks off before any interruption has nothing cut off or dropp
   end = lines.find_where(line => line.event is :flushed | :interrupted(_)) else lines.size
   expect replayed(lines[..end]).all(told => told.outcome is :completed | :unknown)
 }
+
+// Generated logs seldom have two announcements that compete for the voice, so these are tried in
+// every order, while a is being spoken.
+const rivals: List<Event> = [
+  :started(:b),
+  :word(:a, 2),
+  :word(:b, 1),
+  :finished(:b),
+  :interrupted(:a),
+  :interrupted(:b),
+  :flushed,
+  :skip,
+]
+
+fn check_rivals(steps: [(Pause, Event)], more: Int) {
+  lines = log_of(steps)
+  told = replayed(lines)
+  expect told == modeled(lines)
+  expect told.count(one => one.outcome == :cut_off(:vendor))
+    <= lines.count(line => line.event == :skip)
+
+  if more == 0 { return }
+  for event in rivals {
+    // With no pause, what was logged first is easily taken to have happened first.
+    for pause in [Pause.tie, :tick] { check_rivals(steps + [(pause, event)], more - 1) }
+  }
+}
+
+test "two announcements compete for the voice, in every order" {
+  set_time_limit(120s)
+  check_rivals([(:tick, :started(:a)), (:tick, each(:started(:b), :skip))], 4)
+}

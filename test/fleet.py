@@ -26,6 +26,13 @@ truth = {}  # Maps an id to its prompt, its outcome, the words that were heard a
 episodes = 0
 
 
+def leave_unknown(id):
+    """The log never says how this announcement ended."""
+    if id:
+        prompt, _, heard, is_late = truth[id]
+        truth[id] = (prompt, "unknown", heard, is_late)
+
+
 def sale(terminal, now):
     """Queues a few announcements and speaks them until something goes wrong. Returns the time."""
 
@@ -40,6 +47,7 @@ def sale(terminal, now):
         log(now, "queued", id=ids[-1], prompt=prompt, text=text, important=important)
         truth[ids[-1]] = (prompt, "dropped", [], False)
 
+    overtaken = None  # The next announcement takes the voice from this one.
     for position, id in enumerate(ids):
         prompt = truth[id][0]
         words = PROMPTS[prompt][0].split()
@@ -55,10 +63,13 @@ def sale(terminal, now):
 
         if outcome == "completed":
             log(now, "finished", id=id)
+        elif outcome == TERMINAL and position + 1 < len(ids) and not overtaken and rng.random() < 0.5:
+            overtaken = id
         elif outcome == "unknown":
             log(now + 5000, "restarted")
             for lost in ids[position + 1 :]:
                 truth[lost] = (truth[lost][0], "unknown", [], False)
+            leave_unknown(overtaken)
             return now + 5000
         else:
             log(now + 10, "key", key="skip" if outcome == VENDOR else "scan")
@@ -68,8 +79,13 @@ def sale(terminal, now):
             # The engine still reports the word that it was in the middle of.
             log(now + rng.randint(0, 1), "word", id=id, number=heard + 1)
             if stop == "flushed":
+                leave_unknown(overtaken)
                 return now + 1
+            if overtaken:  # Only now does the terminal log that it stopped the earlier one.
+                log(now, "interrupted", id=overtaken)
+                overtaken = None
 
+    leave_unknown(overtaken)
     return now
 
 
