@@ -68,14 +68,50 @@ spec fn queued_ids(entries: [Entry]) -> [Text] {
   entries.filter_map(entry => if entry.action is :queued(script) { script.id } else { none })
 }
 
+spec fn is_skip(action: Action) -> Bool { action is :key(press) and press.key == "skip" }
+
+spec fn Tracked.is_dated(self) -> Bool {
+  if @evidence.began is some(began) { @at.moment == began }
+}
+
+spec fn Queue.skips_at(self, position: Int) -> [Moment] {
+  if @tracked.get(position) is some(tracked) { tracked.skips } else { [] }
+}
+
+spec fn Queue.skip_count(self) -> Int { @tracked.sum(tracked => tracked.skips.size) }
+
 // `entries` have to be in order of time.
 pub fn replay(entries: [Entry], timing: Timing) -> History {
   // Whatever else the log holds, each announcement that's queued is reported once.
   claim result.announcements.map(announcement => announcement.script.id) == queued_ids(entries)
 
+  // The vendor is never blamed for more cuts than they pressed skip.
+  claim result.announcements.count(
+    announcement => announcement.verdict.outcome is :cut_off(:vendor)
+  ) <= entries.count(entry => is_skip(entry.action))
+
+  // They're only blamed if they pressed it after the announcement began, just before it stopped.
+  claim every announcement in result.announcements {
+    if announcement.verdict.outcome is :cut_off(:vendor) {
+      any entry in entries {
+        is_skip(entry.action)
+          and announcement.at.moment < entry.at.moment <= announcement.ended
+          and announcement.ended - entry.at.moment <= timing.skip_window
+      }
+    }
+  }
+
   var queue = Queue {}, keys = List<KeyPress>(), problems = List<Problem>()
   for done, entry in entries {
     invariant queue.ids() == queued_ids(entries[..done])
+    invariant queue.skip_count() <= entries[..done].count(earlier => is_skip(earlier.action))
+    invariant every tracked in queue.tracked {
+      every pressed in tracked.skips {
+        any earlier in entries { is_skip(earlier.action) and earlier.at.moment == pressed }
+      }
+    }
+
+    invariant every tracked in queue.tracked { tracked.is_dated() }
 
     if entry.action is :key(press) { keys.push(KeyPress { at: entry.at, press }) }
     queue.apply(entry.action, entry.at) catch conflict {
@@ -91,6 +127,22 @@ pub fn replay(entries: [Entry], timing: Timing) -> History {
 fn Queue.apply(edit self, action: Action, at: Stamp) {
   claim @ids()
     == if action is :queued(script) { (old self).ids() + [script.id] } else { (old self).ids() }
+
+  // A skip is recorded for the announcement that had the voice, and nothing else is taken for one.
+  claim every position, tracked in @tracked {
+    tracked.skips
+      == (old self).skips_at(position)
+        + if is_skip(action) and (old @voice).holder_before(at.moment) == position {
+          [at.moment]
+        } else {
+          []
+        }
+  }
+
+  claim @skip_count() <= (old self).skip_count() + Int(is_skip(action))
+  claim if every tracked in old @tracked { tracked.is_dated() } {
+    every tracked in @tracked { tracked.is_dated() }
+  }
 
   match action {
     :queued(script) => @enqueue(script, at)

@@ -16,6 +16,12 @@ pub fn Voice.holder_before(self, at: Moment) -> Size? {
 }
 
 pub fn Voice.pass(edit self, to: Size?, at: Moment) {
+  // Later presses go to the new holder, however many took the voice at this instant.
+  claim @holder_before(at) == (old self).holder_before(at)
+  claim every later: Moment {
+    if later > at { @holder_before(later) == to }
+  }
+
   self = Voice { holder: to, passed_at: at, earlier_holder: @holder_before(at) }
 }
 
