@@ -1,4 +1,6 @@
 // Rebuilds one terminal's speech queue from its events.
+part replay_terms
+
 import ./log { Action, Entry, Press, Problem, Script }
 import ./speech { Evidence, Progress, Skips, Verdict }
 import ./stamp { Stamp }
@@ -35,7 +37,7 @@ pub data History {
 }
 
 // An announcement whose events are still being gathered.
-data Tracked {
+type Tracked {
   script: Script,
   evidence: Evidence,
   queued: Moment,
@@ -45,6 +47,8 @@ data Tracked {
   skips: List<Moment> = [],    // The skip key was pressed at these times, while it had the voice.
   is_overtaken: Bool = false,  // Another announcement has taken the voice from it.
 }
+  claim @evidence.word_count == @script.words().size
+  claim if @evidence.began is some(began) { @at.moment == began }
 
 type Queue {
   tracked: List<Tracked> = [],
@@ -52,6 +56,9 @@ type Queue {
   cleared: Size = 0,  // The announcements before this position were ended by a flush or a restart.
   voice: Voice = Voice(),
 }
+  claim every id, position in @by_id {
+    position < @tracked.size and @tracked[position].script.id == id
+  }
 
 // The ways in which an event can contradict those before it.
 table Conflict      | text: Str {
@@ -61,24 +68,6 @@ table Conflict      | text: Str {
   spoken_after_drop | "is spoken after it was dropped, so its outcome is unknown"
   word_out_of_range | "doesn't have that many words"
 }
-
-spec fn Queue.ids(self) -> [Text] { @tracked.map(tracked => tracked.script.id) }
-
-spec fn queued_ids(entries: [Entry]) -> [Text] {
-  entries.filter_map(entry => if entry.action is :queued(script) { script.id } else { none })
-}
-
-spec fn is_skip(action: Action) -> Bool { action is :key(press) and press.key == "skip" }
-
-spec fn Tracked.is_dated(self) -> Bool {
-  if @evidence.began is some(began) { @at.moment == began }
-}
-
-spec fn Queue.skips_at(self, position: Int) -> [Moment] {
-  if @tracked.get(position) is some(tracked) { tracked.skips } else { [] }
-}
-
-spec fn Queue.skip_count(self) -> Int { @tracked.sum(tracked => tracked.skips.size) }
 
 // `entries` have to be in order of time.
 pub fn replay(entries: [Entry], timing: Timing) -> History {
@@ -101,6 +90,23 @@ pub fn replay(entries: [Entry], timing: Timing) -> History {
     }
   }
 
+  // The log has the end of the last word that's called heard, and has it before any cut.
+  claim every announcement in result.announcements {
+    announcement.verdict.words_heard == 0 or any entry in entries {
+      reports_word(entry.action, announcement.script, announcement.verdict.words_heard)
+        and if announcement.verdict.outcome is :cut_off(_) { entry.at.moment < announcement.ended }
+    }
+  }
+
+  // What's cut off or dropped ends at a flush, or at an interruption that names it.
+  claim every announcement in result.announcements {
+    if announcement.verdict.outcome is :cut_off(_) | :dropped {
+      any entry in entries {
+        stops(entry.action, announcement.script) and entry.at.moment == announcement.ended
+      }
+    }
+  }
+
   var queue = Queue {}, keys = List<KeyPress>(), problems = List<Problem>()
   for done, entry in entries {
     invariant queue.ids() == queued_ids(entries[..done])
@@ -111,7 +117,7 @@ pub fn replay(entries: [Entry], timing: Timing) -> History {
       }
     }
 
-    invariant every tracked in queue.tracked { tracked.is_dated() }
+    invariant every tracked in queue.tracked { tracked.is_backed_by(entries) }
 
     if entry.action is :key(press) { keys.push(KeyPress { at: entry.at, press }) }
     queue.apply(entry.action, entry.at) catch conflict {
@@ -140,9 +146,10 @@ fn Queue.apply(edit self, action: Action, at: Stamp) {
   }
 
   claim @skip_count() <= (old self).skip_count() + Int(is_skip(action))
-  claim if every tracked in old @tracked { tracked.is_dated() } {
-    every tracked in @tracked { tracked.is_dated() }
-  }
+
+  // An event adds no word or interruption but its own, and only to an announcement that it's about.
+  claim every position, earlier in old @tracked { @tracked[position].follows(earlier, action, at) }
+  claim every fresh in @tracked[old @tracked.size..] { fresh.is_backed_by([]) }
 
   match action {
     :queued(script) => @enqueue(script, at)
@@ -266,9 +273,21 @@ fn Tracked.lose(edit self) {
 }
 
 fn Tracked.conclude(self, timing: Timing) -> Announcement {
+  claim result.verdict.words_heard == 0 or any step in @evidence.progress {
+    step.words == result.verdict.words_heard
+      and if result.verdict.outcome is :cut_off(_) { step.at < result.ended }
+  }
+
+  // A cut is the vendor's exactly when one of this announcement's own skips explains it.
+  claim if result.verdict.outcome is :cut_off(cause) {
+    (cause is :vendor) == any pressed in @skips {
+      result.at.moment < pressed <= result.ended and result.ended - pressed <= timing.skip_window
+    }
+  }
+
   verdict = speech.judge(@evidence, Skips(@skips, timing.skip_window))
   ended = match (verdict.outcome, @evidence.stop) {
-    (:cut_off(_), some(:interrupted(at))) => at
+    (:cut_off(_) | :dropped, some(:interrupted(at))) => at
     else => @last_sign
   }
 

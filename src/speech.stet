@@ -64,6 +64,11 @@ pub fn judge(evidence: Evidence, skips: Skips) -> Verdict {
     }
   }
 
+  // The count of words heard is one that the log gave.
+  claim result.words_heard == 0 or any step in evidence.progress {
+    step.words == result.words_heard and if evidence.stop is some(:interrupted(at)) { step.at < at }
+  }
+
   // Nothing is called completed while a word of it is missing.
   claim (result.outcome is :completed) == (result.words_heard >= evidence.word_count)
 

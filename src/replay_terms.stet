@@ -1,0 +1,53 @@
+// The terms that the claims in replay.stet are written in. None of this runs.
+part of replay
+
+spec fn Queue.ids(self) -> [Text] { @tracked.map(tracked => tracked.script.id) }
+
+spec fn queued_ids(entries: [Entry]) -> [Text] {
+  entries.filter_map(entry => if entry.action is :queued(script) { script.id } else { none })
+}
+
+spec fn is_skip(action: Action) -> Bool { action is :key(press) and press.key == "skip" }
+
+spec fn Queue.skips_at(self, position: Int) -> [Moment] {
+  if @tracked.get(position) is some(tracked) { tracked.skips } else { [] }
+}
+
+// The event says that the script's words have finished, up to this one.
+spec fn reports_word(action: Action, script: Script, number: Int) -> Bool {
+  match action {
+    :word(end) => end.id == script.id and end.number == number
+    :finished(subject) => subject.id == script.id and script.words().size == number
+    else => false
+  }
+}
+
+spec fn stops(action: Action, script: Script) -> Bool {
+  action is :flushed or (action is :interrupted(subject) and subject.id == script.id)
+}
+
+// Each word and interruption that's recorded for the announcement is one that the log has.
+spec fn Tracked.is_backed_by(self, entries: [Entry]) -> Bool {
+  (every step in @evidence.progress {
+    any entry in entries {
+      reports_word(entry.action, @script, step.words) and entry.at.moment == step.at
+    }
+  })
+    and if @evidence.stop is some(:interrupted(at)) {
+      any entry in entries { stops(entry.action, @script) and entry.at.moment == at }
+    }
+}
+
+// Any word or interruption that the announcement has gained since `earlier` is this event's.
+spec fn Tracked.follows(self, earlier: Tracked, action: Action, at: Stamp) -> Bool {
+  identical(@script, earlier.script)
+    and (every step in @evidence.progress {
+      earlier.evidence.progress.has(step)
+        or (step.at == at.moment and reports_word(action, @script, step.words))
+    })
+    and if @evidence.stop is some(:interrupted(stopped)) {
+      @evidence.stop == earlier.evidence.stop or (stopped == at.moment and stops(action, @script))
+    }
+}
+
+spec fn Queue.skip_count(self) -> Int { @tracked.sum(tracked => tracked.skips.size) }
