@@ -48,7 +48,8 @@
 - Blank lines and unknown fields are ignored. An unknown event is a bad line.
 - Each terminal's events are put in order of time, and ties keep the order of the files and lines.
   Times are shown with the offset that the log gave them.
-- An event that's in two files counts once. Twice in one file, it counts twice.
+- An event that's in two files counts once. Twice in one file, it counts twice, even if another file
+  has it only once. Its offset and the order of its labels don't make it another event.
 - An episode lists the announcements that were late or not completed, and were waiting or being
   spoken during it or in the gap before it. Each is listed under the first episode that fits.
 - The ranking leaves out announcements with no important words. Losing part of an amount is losing

@@ -9,8 +9,8 @@ pub fn ms(n: Int) -> Moment { Moment.epoch() + Duration.from_ms(n) }
 
 fn number(text: Str) -> Int { text.to_int() else panic("a story has a bad number") }
 
-fn action(words: [Str]) -> Action {
-  match words {
+pub fn action(event: Str) -> Action {
+  match event.words().list() {
     ["queued", id] => :queued(Script {
       id,
       prompt: id[..1],
@@ -34,7 +34,7 @@ pub fn history(story: Str) -> History {
     words = event.words().list()
     at = Stamp { moment: ms(number(words[0])), offset: 0 }
     origin = Origin { file: 0, line: entries.size + 1 }
-    entries.push(Entry { at, action: action(words[1..]), origin })
+    entries.push(Entry { at, action: action(words[1..].join(" ")), origin })
   }
 
   replay.replay(entries, Timing { late_after: 2s, skip_window: 500ms })

@@ -1,0 +1,80 @@
+import ./log { Origin, Script }
+import ./stamp { Stamp }
+import ./story
+
+// Each of these differs from another in just one part, or in nothing but the order of its labels.
+const events: List<Action> = [
+  story.action("started a"),
+  story.action("started b"),
+  story.action("finished a"),
+  story.action("interrupted a"),
+  story.action("word a 1"),
+  story.action("word a 2"),
+  story.action("flushed"),
+  story.action("restarted"),
+  story.action("key repeat"),
+  story.action("key correct"),
+  queued("a", "total", "dos euros", [("amount", 1), ("unit", 2)]),
+  queued("a", "total", "dos euros", [("unit", 2), ("amount", 1)]),
+  queued("a", "total", "dos euros", [("amount", 2), ("unit", 2)]),
+  queued("a", "total", "dos euros", [("amount", 1)]),
+  queued("a", "total", "seis euros", [("amount", 1)]),
+  queued("a", "prize", "dos euros", [("amount", 1)]),
+  queued("b", "total", "dos euros", [("amount", 1)]),
+]
+
+fn queued(id: Str, prompt: Str, text: Str, labels: [(Str, Int)]) -> Action {
+  var script = Script { id, prompt, text }
+  for (label, number) in labels { script.important[label] = [number] }
+  :queued(script)
+}
+
+fn entry(file: Size, ms: Int, action: Action) -> Entry {
+  Entry { at: Stamp { moment: story.ms(ms), offset: 0 }, action, origin: Origin { file, line: 1 } }
+}
+
+test "two events at one instant in two files count as one only if they're the same" {
+  for first in events {
+    for second in events {
+      expect merge([entry(0, 5, first), entry(1, 5, second)]).map(kept => kept.action)
+        == if first == second { [first] } else { [first, second] }
+    }
+  }
+}
+
+test "a log that breaks off within an instant doesn't hide the rest of it" {
+  files = each([0, 1, 1], [0, 0, 1])
+  expect merge(files.map(file => entry(file, 5, story.action("key repeat")))).size == 2
+}
+
+test "an event is the same at another offset, but not at another time" {
+  first = entry(0, 5, :flushed)
+  second = entry(1, 5, :flushed)
+  expect merge([first, Entry { ..second, at: Stamp { ..second.at, offset: 60 } }]) == [first]
+  expect merge([first, entry(1, 6, :flushed)]).size == 2
+}
+
+type Few = Int where 0 <= it <= 2
+
+test "merging agrees with a plain count, and ties keep their order" (files: [List<(Few, Few)>; 3]) {
+  var entries = List<Entry>()
+  for file, lines in files {
+    for (ms, key) in lines { entries.push(entry(file, ms, story.action("key {key}"))) }
+  }
+
+  // The nth of a kind in its file is a copy if an earlier file has n of them.
+  var expected = List<Entry>()
+  for ms in 0..=2 {
+    for file, lines in files {
+      for position, line in lines {
+        nth = lines[..=position].count(other => other == line)
+        is_copy = files[..file].any(earlier => earlier.count(other => other == line) >= nth)
+        if line.0 == ms and not is_copy {
+          expected.push(entry(file, ms, story.action("key {line.1}")))
+        }
+      }
+    }
+  }
+
+  expect merge(entries) == expected
+}
