@@ -1,32 +1,164 @@
 // Merges one terminal's events from all the logs.
-import json
 import ./log { Action, Entry }
+
+// These count how often something happened at one time, by all the files and by just one.
+pub spec fn times(entries: [Entry], at: Moment, action: Action) -> Int {
+  entries.count(entry => entry.at.moment == at and entry.action == action)
+}
+
+pub spec fn times_in(entries: [Entry], file: Int, at: Moment, action: Action) -> Int {
+  entries.count(
+    entry => entry.origin.file == file and entry.at.moment == at and entry.action == action
+  )
+}
 
 // Puts the events in order of time, and leaves out the copies.
 pub fn merge(take entries: List<Entry>) -> List<Entry> {
+  claim every j in 0..result.size {
+    every i in 0..j { result[i].at.moment <= result[j].at.moment }
+  }
+
+  // Nothing is made up, and whatever one file has is still there, at least as many times.
+  claim every entry in result {
+    any original in old entries { identical(entry, original) }
+  }
+
+  claim every entry in old entries {
+    times(result, entry.at.moment, entry.action)
+      >= times_in(old entries, entry.origin.file, entry.at.moment, entry.action)
+  }
+
+  spec original = entries
   var sorted = entries
   sorted.sort_by(entry => entry.at.moment)  // This is stable, so ties keep the log's order.
   var merged = List<Entry>()
-  for instant in sorted.chunks_by(entry => entry.at.moment) {
+  var start: Size = 0
+  while start < sorted.size {
+    invariant start <= sorted.size
+    invariant every j in 0..merged.size {
+      every i in 0..j { merged[i].at.moment <= merged[j].at.moment }
+    }
+
+    invariant every entry in merged {
+      every later in sorted[start..] { entry.at.moment <= later.at.moment }
+    }
+
+    invariant every entry in merged {
+      any other in sorted { identical(entry, other) }
+    }
+
+    invariant every entry in original {
+      times(merged, entry.at.moment, entry.action)
+        >= times_in(sorted[..start], entry.origin.file, entry.at.moment, entry.action)
+    }
+
+    rest = sorted[start..]
+    instant = rest[..rest.find_where(entry => entry.at.moment != rest[0].at.moment) else rest.size]
+    prove every entry in instant { entry.at.moment == rest[0].at.moment }
+    prove identical(sorted[..start + instant.size], sorted[..start] + instant)
     if instant.all(entry => entry.origin.file == instant[0].origin.file) {
+      prove every entry in original {
+        times(instant, entry.at.moment, entry.action)
+          >= times_in(instant, entry.origin.file, entry.at.moment, entry.action)
+      }
+
       merged.extend(instant)
     } else {
-      merged.append(without_copies(instant))
+      kept = without_copies(instant)
+      prove every entry in kept { entry.at.moment == rest[0].at.moment }
+      prove every entry in original {
+        times(kept, entry.at.moment, entry.action)
+          >= times_in(instant, entry.origin.file, entry.at.moment, entry.action)
+      } by {
+        keeps_times(instant, kept, rest[0].at.moment, entry)
+      }
+
+      merged.append(kept)
     }
+
+    start += instant.size
   }
 
   merged
 }
 
+proof fn keeps_times(instant: [Entry], kept: [Entry], at: Moment, probe: Entry) {
+  require every entry in instant { entry.at.moment == at }
+  require every entry in kept { entry.at.moment == at }
+  require every entry in instant {
+    count_all(kept, entry.action) >= count_in(instant, entry.origin.file, entry.action)
+  }
+
+  claim times(kept, probe.at.moment, probe.action)
+    >= times_in(instant, probe.origin.file, probe.at.moment, probe.action)
+
+  if instant.first_where(
+    entry => entry.origin.file == probe.origin.file
+      and entry.at.moment == probe.at.moment
+      and entry.action == probe.action
+  ) is some(entry) {
+    prove times(kept, probe.at.moment, probe.action) == count_all(kept, entry.action)
+    prove times_in(instant, probe.origin.file, probe.at.moment, probe.action)
+      == count_in(instant, entry.origin.file, entry.action)
+  }
+}
+
+spec fn count_in(entries: [Entry], file: Int, action: Action) -> Int {
+  entries.count(entry => entry.origin.file == file and entry.action == action)
+}
+
+spec fn count_all(entries: [Entry], action: Action) -> Int {
+  entries.count(entry => entry.action == action)
+}
+
 // Logs that were exported twice overlap, and a key press in both mustn't count as two. So an event
 // is kept as many times as the file that has it most often.
 fn without_copies(instant: [Entry]) -> List<Entry> {
-  var kept = List<Entry>(), times_kept = Map<Text, Int>(), times_seen = Map<(Text, Size), Int>()
-  for entry in instant {
-    event = fingerprint(entry.action)
+  claim every entry in result {
+    any original in instant { identical(entry, original) }
+  }
+
+  claim every entry in instant {
+    count_all(result, entry.action) >= count_in(instant, entry.origin.file, entry.action)
+  }
+
+  claim every entry in instant {
+    any other in instant {
+      count_all(result, entry.action) == count_in(instant, other.origin.file, entry.action)
+    }
+  }
+
+  events = number_events(instant)
+  var kept = List<Entry>()
+  var times_kept = List.filled(instant.size, 0)
+  var times_seen = Map<(Int, Size), Int>()
+  for done, entry in instant {
+    invariant times_kept.size == instant.size
+    invariant every i, each_one in instant {
+      times_kept[events[i]] == count_all(kept, each_one.action)
+    }
+
+    invariant every i, each_one in instant {
+      every file: Size {
+        (times_seen.get((events[i], file)) else 0)
+          == count_in(instant[..done], file, each_one.action)
+      }
+    }
+
+    invariant every event in events {
+      every file: Size { (times_seen.get((event, file)) else 0) <= times_kept[event] }
+    }
+
+    invariant every event in events {
+      any other in instant {
+        (times_seen.get((event, other.origin.file)) else 0) == times_kept[event]
+      }
+    }
+
+    event = events[done]
     edit seen = times_seen.get_or_insert((event, entry.origin.file), 0)
     seen += 1
-    if seen > (times_kept.get(event) else 0) {
+    if seen > times_kept[event] {
       times_kept[event] = seen
       kept.push(entry)
     }
@@ -35,10 +167,76 @@ fn without_copies(instant: [Entry]) -> List<Entry> {
   kept
 }
 
-// An action can't be a Map's key, so this stands for it. The order of the labels means nothing.
-fn fingerprint(action: Action) -> Text {
-  :queued(script) = action else return json.encode(action)
-  labels = script.important.keys().sorted()
-  important = Map.of(labels, label => (label, script.important[label]))
-  json.encode(Action.queued(log.Script { ..script, important }))
+// Numbers each entry by the position of the first that has the same action.
+fn number_events(entries: [Entry]) -> List<Size> {
+  claim result.size == entries.size
+  claim every number in result { number < entries.size }
+  claim every i in 0..entries.size {
+    every j in 0..entries.size {
+      (result[i] == result[j]) == (entries[i].action == entries[j].action)
+    }
+  }
+
+  var numbers = List<Size>(), firsts = Map<(Str, Str, Int), List<Size>>()
+  for done, entry in entries {
+    invariant numbers.size == done
+    invariant every i, number in numbers {
+      number <= i and entries[number].action == entries[i].action
+    }
+
+    invariant every i in 0..done {
+      every j in 0..done {
+        if entries[i].action == entries[j].action { numbers[i] == numbers[j] }
+      }
+    }
+
+    invariant every _, alike in firsts {
+      every first in alike { first < done and numbers[first] == first }
+    }
+
+    invariant every i, number in numbers {
+      firsts.get(gist(entries[i].action)) is some(alike) and alike.has(number)
+    }
+
+    prove every j in 0..done {
+      if entries[j].action == entry.action {
+        identical(gist(entries[j].action), gist(entry.action))
+      }
+    }
+
+    edit alike = firsts.get_or_insert(gist(entry.action), [])
+    if alike.first_where(first => entries[first].action == entry.action) is some(first) {
+      prove every j in 0..done {
+        if entries[j].action == entry.action {
+          entries[j].action == entries[first].action and numbers[j] == first
+        }
+      }
+
+      numbers.push(first)
+    } else {
+      prove every j in 0..done {
+        if entries[j].action == entry.action {
+          alike.has(numbers[j]) and entries[numbers[j]].action == entry.action
+        }
+      }
+
+      prove every j in 0..done { entries[j].action != entry.action }
+      alike.push(done)
+      numbers.push(done)
+    }
+  }
+
+  numbers
+}
+
+// An action can't be a Map's key, but this can. Few actions share one, so few have to be compared
+// even when a terminal's clock is stuck.
+fn gist(action: Action) -> (Str, Str, Int) {
+  match action {
+    :queued(script) => (script.id, script.text, 0)
+    :word(end) => (end.id, "", end.number)
+    :started(subject) | :finished(subject) | :interrupted(subject) => (subject.id, "", 0)
+    :key(press) => ("", press.key, 0)
+    :flushed | :restarted => ("", "", 0)
+  }
 }

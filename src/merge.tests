@@ -78,3 +78,12 @@ test "merging agrees with a plain count, and ties keep their order" (files: [Lis
 
   expect merge(entries) == expected
 }
+
+test "a stuck clock doesn't make merging slow" {
+  var entries = List<Entry>()
+  for file in 0..2 {
+    for n in 0..20_000 { entries.push(entry(file, 0, story.action("started a{n}"))) }
+  }
+
+  expect merge(entries).size == 20_000
+}
