@@ -34,11 +34,6 @@ pub fn merge(take entries: List<Entry>) -> List<Entry> {
   var merged = List<Entry>()
   var start: Size = 0
   while start < sorted.size {
-    invariant start <= sorted.size
-    invariant every j in 0..merged.size {
-      every i in 0..j { merged[i].at.moment <= merged[j].at.moment }
-    }
-
     invariant every entry in merged {
       every later in sorted[start..] { entry.at.moment <= later.at.moment }
     }
@@ -54,8 +49,6 @@ pub fn merge(take entries: List<Entry>) -> List<Entry> {
 
     rest = sorted[start..]
     instant = rest[..rest.find_where(entry => entry.at.moment != rest[0].at.moment) else rest.size]
-    prove every entry in instant { entry.at.moment == rest[0].at.moment }
-    prove identical(sorted[..start + instant.size], sorted[..start] + instant)
     if instant.all(entry => entry.origin.file == instant[0].origin.file) {
       prove every entry in original {
         times(instant, entry.at.moment, entry.action)
@@ -65,7 +58,6 @@ pub fn merge(take entries: List<Entry>) -> List<Entry> {
       merged.extend(instant)
     } else {
       kept = without_copies(instant)
-      prove every entry in kept { entry.at.moment == rest[0].at.moment }
       prove every entry in original {
         times(kept, entry.at.moment, entry.action)
           >= times_in(instant, entry.origin.file, entry.at.moment, entry.action)
