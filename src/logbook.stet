@@ -11,6 +11,8 @@ pub data Terminal { name: Text, history: History }
 pub data Findings { terminals: List<Terminal>, problems: List<Problem> }
 
 pub fn Findings.announcements(self) -> List<read Announcement> {
+  claim result == @terminals.flat_map(terminal => terminal.history.announcements)
+
   var all = List<read Announcement>()
   for terminal in @terminals {
     for announcement in terminal.history.announcements { all.push(announcement) }
@@ -21,7 +23,31 @@ pub fn Findings.announcements(self) -> List<read Announcement> {
 
 pub fn Logbook.new() -> Logbook { Logbook { entries: Map(), problems: [] } }
 
+spec fn Logbook.entries_of(self, name: Str) -> [Entry] {
+  if @entries.get(name) is some(entries) { entries } else { [] }
+}
+
 pub fn Logbook.add_line(edit self, line: [u8], origin: Origin) {
+  // A line that isn't blank is either reported, or filed under its terminal and no other.
+  claim if not line.trim().is_empty() and log.parse_event(line) fails _ {
+    @problems.map(problem => problem.origin)
+      == (old @problems).map(problem => problem.origin) + [origin]
+  } else {
+    @problems == old @problems
+  }
+
+  claim every name: Text {
+    if not line.trim().is_empty()
+        and log.parse_event(line) returns event
+        and event.terminal == name {
+      @entries_of(name)
+        == (old self).entries_of(name)
+          + [Entry { at: event.at, action: event.action.value, origin }]
+    } else {
+      @entries_of(name) == (old self).entries_of(name)
+    }
+  }
+
   if line.trim().is_empty() { return }
   event = log.parse_event(line) catch e {
     @problems.push(Problem { origin, reason: e.reason })
@@ -32,10 +58,42 @@ pub fn Logbook.add_line(edit self, line: [u8], origin: Origin) {
   @entries.get_or_insert(event.terminal, []).push(entry)
 }
 
+// The history has each announcement and key press at least as many times as any one file does.
+spec fn accounts_for(history: History, entries: [Entry]) -> Bool {
+  every entry in entries {
+    logged = merge.times_in(entries, entry.origin.file, entry.at.moment, entry.action)
+    match entry.action {
+      :queued(script) => history.times_queued(entry.at.moment, script) >= logged
+      :key(press) => replay.times_pressed(history.keys, entry.at.moment, press) >= logged
+      else => true
+    }
+  }
+}
+
+fn history_of(take entries: List<Entry>, timing: Timing) -> History {
+  claim accounts_for(result, old entries)
+
+  replay.replay(merge.merge(entries), timing)
+}
+
 pub fn Logbook.reconstruct(take self, timing: Timing) -> Findings {
+  // Each terminal is reported once, and nothing that it queued or that was pressed on it is lost.
+  claim result.terminals.size == old @entries.size
+  claim every name, entries in old @entries {
+    any terminal in result.terminals {
+      terminal.name == name and accounts_for(terminal.history, entries)
+    }
+  }
+
+  // No bad line or contradiction that was found is left out.
+  claim every problem in old @problems { result.problems.has(problem) }
+  claim every terminal in result.terminals {
+    every problem in terminal.history.problems { result.problems.has(problem) }
+  }
+
   var terminals = List<Terminal>(), problems = take @problems
   for name, entries in take @entries {
-    history = replay.replay(merge.merge(entries), timing)
+    history = history_of(entries, timing)
     problems.extend(history.problems)
     terminals.push(Terminal { name, history })
   }

@@ -2,6 +2,7 @@
 part replay_terms
 
 import ./log { Action, Entry, Press, Problem, Script }
+import ./merge
 import ./speech { Evidence, Progress, Skips, Verdict }
 import ./stamp { Stamp }
 import ./voice { Voice }
@@ -73,6 +74,18 @@ table Conflict      | text: Str {
 pub fn replay(entries: [Entry], timing: Timing) -> History {
   // Whatever else the log holds, each announcement that's queued is reported once.
   claim result.announcements.map(announcement => announcement.script.id) == queued_ids(entries)
+  claim every at: Moment {
+    every script: Script {
+      result.times_queued(at, script) == merge.times(entries, at, :queued(script))
+    }
+  }
+
+  // So is each key press.
+  claim every at: Moment {
+    every press: Press {
+      times_pressed(result.keys, at, press) == merge.times(entries, at, :key(press))
+    }
+  }
 
   // The vendor is never blamed for more cuts than they pressed skip.
   claim result.announcements.count(
@@ -110,6 +123,18 @@ pub fn replay(entries: [Entry], timing: Timing) -> History {
   var queue = Queue {}, keys = List<KeyPress>(), problems = List<Problem>()
   for done, entry in entries {
     invariant queue.ids() == queued_ids(entries[..done])
+    invariant every at: Moment {
+      every script: Script {
+        queue.times_queued(at, script) == merge.times(entries[..done], at, :queued(script))
+      }
+    }
+
+    invariant every at: Moment {
+      every press: Press {
+        times_pressed(keys, at, press) == merge.times(entries[..done], at, :key(press))
+      }
+    }
+
     invariant queue.skip_count() <= entries[..done].count(earlier => is_skip(earlier.action))
     invariant every tracked in queue.tracked {
       every pressed in tracked.skips {
@@ -133,6 +158,13 @@ pub fn replay(entries: [Entry], timing: Timing) -> History {
 fn Queue.apply(edit self, action: Action, at: Stamp) {
   claim @ids()
     == if action is :queued(script) { (old self).ids() + [script.id] } else { (old self).ids() }
+  claim every queued: Moment {
+    every script: Script {
+      @times_queued(queued, script)
+        == (old self).times_queued(queued, script)
+          + Int(at.moment == queued and action == :queued(script))
+    }
+  }
 
   // A skip is recorded for the announcement that had the voice, and nothing else is taken for one.
   claim every position, tracked in @tracked {

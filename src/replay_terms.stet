@@ -7,6 +7,19 @@ spec fn queued_ids(entries: [Entry]) -> [Text] {
   entries.filter_map(entry => if entry.action is :queued(script) { script.id } else { none })
 }
 
+// These count the announcements and the key presses that came from this event.
+pub spec fn History.times_queued(self, at: Moment, script: Script) -> Int {
+  @announcements.count(announcement => announcement.queued == at and announcement.script == script)
+}
+
+pub spec fn times_pressed(keys: [KeyPress], at: Moment, press: Press) -> Int {
+  keys.count(key => key.at.moment == at and key.press == press)
+}
+
+spec fn Queue.times_queued(self, at: Moment, script: Script) -> Int {
+  @tracked.count(tracked => tracked.queued == at and tracked.script == script)
+}
+
 spec fn is_skip(action: Action) -> Bool { action is :key(press) and press.key == "skip" }
 
 spec fn Queue.skips_at(self, position: Int) -> [Moment] {
