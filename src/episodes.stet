@@ -9,7 +9,26 @@ data Episode { presses: List<KeyPress> } where presses.size > 0
 fn Episode.start(self) -> Moment { @presses[0].at.moment }
 fn Episode.end(self) -> Moment { @presses[@presses.size - 1].at.moment }
 
-fn shows_confusion(key: KeyPress) -> Bool { key.press.purpose() is some(:repeat | :correct) }
+fn shows_confusion(key: KeyPress) -> Bool {
+  claim result == (key.press.key == "repeat" or key.press.key == "correct")
+
+  key.press.purpose() is some(:repeat | :correct)
+}
+
+spec fn first_press(episode: Episode) -> Moment { episode.presses[0].at.moment }
+
+spec fn last_press(episode: Episode) -> Moment {
+  episode.presses[episode.presses.size - 1].at.moment
+}
+
+spec fn in_order(episodes: [Episode]) -> Bool {
+  every j in 0..episodes.size {
+    every i in 0..j {
+      first_press(episodes[i]) <= first_press(episodes[j])
+        and last_press(episodes[i]) <= last_press(episodes[j])
+    }
+  }
+}
 
 fn group(keys: [KeyPress], gap: Duration) -> List<Episode> {
   // Every repeat request and correction is in one episode, and no other key is in any.
@@ -22,12 +41,21 @@ fn group(keys: [KeyPress], gap: Duration) -> List<Episode> {
     }
   }
 
-  claim every i in 1..result.size { result[i].start() - result[i - 1].end() > gap }
+  claim every i in 1..result.size { first_press(result[i]) - last_press(result[i - 1]) > gap }
+  claim if replay.in_order(keys) { in_order(result) }
 
   var episodes = List<Episode>()
   for done, key in keys {
     invariant episodes.flat_map(episode => episode.presses)
       == keys[..done].filter(earlier => shows_confusion(earlier))
+    invariant if replay.in_order(keys) { in_order(episodes) }
+    invariant if replay.in_order(keys) {
+      every episode in episodes {
+        every later in keys[done..] {
+          first_press(episode) <= later.at.moment and last_press(episode) <= later.at.moment
+        }
+      }
+    }
 
     if not shows_confusion(key) { continue }
     if episodes.last() is some(latest) and key.at.moment - latest.end() <= gap {
@@ -44,13 +72,56 @@ fn is_suspect(announcement: Announcement) -> Bool {
   announcement.verdict.outcome is not :completed or announcement.late_wait is not none
 }
 
-// Returns, for each episode, the announcements that may have caused it. They went wrong, and were
-// waiting or being spoken during it or in the gap before it. Each goes to the first that fits.
+// It was late or not completed, and was waiting or being spoken during the episode or in the gap
+// before it.
+spec fn may_explain(announcement: Announcement, episode: Episode, gap: Duration) -> Bool {
+  (announcement.late_wait is not none
+      or announcement.verdict.outcome is :cut_off(_) | :dropped | :unknown)
+    and announcement.queued <= last_press(episode)
+    and first_press(episode) - announcement.ended <= gap
+}
+
+spec fn belongs(
+  announcement: Announcement,
+  episodes: [Episode],
+  position: Int,
+  gap: Duration,
+) -> Bool {
+  0 <= position < episodes.size
+    and may_explain(announcement, episodes[position], gap)
+    and every earlier in episodes[..position] { not may_explain(announcement, earlier, gap) }
+}
+
+// Returns, for each episode, the announcements that may have caused it.
 fn suspects(history: History, episodes: [Episode], gap: Duration) -> List<List<Announcement>> {
+  proved require in_order(episodes)
+
+  // An announcement is listed once, under the first episode that it may explain, or else nowhere.
+  claim result.size == episodes.size
+  claim every position, listed in result {
+    is_permutation(
+      listed,
+      history.announcements.filter(announcement => belongs(announcement, episodes, position, gap)),
+    )
+  }
+
   var found = List.filled(episodes.size, List<Announcement>())
-  for announcement in history.announcements {
+  for done, announcement in history.announcements {
+    invariant found.size == episodes.size
+    invariant every position, listed in found {
+      identical(
+        listed,
+        history.announcements[..done].filter(earlier => belongs(earlier, episodes, position, gap)),
+      )
+    }
+
     if not is_suspect(announcement) { continue }
     next = episodes.partition_point(episode => episode.end() < announcement.queued)
+    prove every position in 0..episodes.size {
+      belongs(announcement, episodes, position, gap)
+        == (position == next and first_press(episodes[next]) - announcement.ended <= gap)
+    }
+
     if next < episodes.size and episodes[next].start() - announcement.ended <= gap {
       found[next].push(announcement)
     }

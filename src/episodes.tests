@@ -38,3 +38,29 @@ test "an announcement that's still waiting is a suspect, but only once" {
     "0 queued a; 1000 key repeat; 30000 key repeat; 31000 started a; 32000 finished a"
   ) == ["a", ""]
 }
+
+test "an announcement that's queued during an episode is a suspect, up to its last press" {
+  expect suspect_ids("0 key repeat; 5000 queued a; 5100 flushed; 9000 key repeat") == ["a"]
+  expect suspect_ids("0 key repeat; 9000 key repeat; 9000 queued a; 9100 flushed") == ["a"]
+  expect suspect_ids("0 key repeat; 9000 key repeat; 9001 queued a; 9100 flushed") == [""]
+}
+
+test "the gap is measured from the end, however the announcement went wrong" {
+  ends_at_5000 = each(
+    "0 queued a; 5000 {each("flushed", "interrupted a")}",
+    "0 queued a; 10 started a; 300 word a 1; 4900 key skip; 5000 interrupted a; 5100 word a 2",
+    "0 queued a; 10 started a; 5000 word a 1; 9000 restarted",
+    "5000 queued a",
+    "0 queued a; 10 started a; 5000 word a 1; 5500 queued b; 6000 finished b; 9000 flushed",
+    "0 queued a; 3000 started a; 5000 finished a; 9000 flushed",
+  )
+
+  expect suspect_ids("{ends_at_5000}; 25000 key repeat") == ["a"]
+  expect suspect_ids("{ends_at_5000}; 25001 key repeat") == [""]
+}
+
+test "suspects are listed in the order in which they began or were dropped" {
+  expect suspect_ids(
+    "0 queued a; 0 queued b; 0 queued c; 10 started c; 20 interrupted b; 30 flushed; 40 key correct"
+  ) == ["c b a"]
+}

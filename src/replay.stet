@@ -31,11 +31,12 @@ pub fn Announcement.missed_labels(self) -> List<Text> {
 pub data KeyPress { at: Stamp, press: Press }
 
 // Announcements are in the order in which they were queued, and keys in order of time.
-pub data History {
-  announcements: List<Announcement>,
-  keys: List<KeyPress>,
-  problems: List<Problem>,
+pub type History {
+  pub readonly announcements: List<Announcement>,
+  pub readonly keys: List<KeyPress>,
+  pub readonly problems: List<Problem>,
 }
+  claim in_order(@keys)
 
 // An announcement whose events are still being gathered.
 type Tracked {
@@ -70,8 +71,11 @@ table Conflict      | text: Str {
   word_out_of_range | "doesn't have that many words"
 }
 
-// `entries` have to be in order of time.
 pub fn replay(entries: [Entry], timing: Timing) -> History {
+  proved require every j in 0..entries.size {
+    every i in 0..j { entries[i].at.moment <= entries[j].at.moment }
+  }
+
   // Whatever else the log holds, each announcement that's queued is reported once.
   claim result.announcements.map(announcement => announcement.script.id) == queued_ids(entries)
   claim every at: Moment {
@@ -133,6 +137,11 @@ pub fn replay(entries: [Entry], timing: Timing) -> History {
       every press: Press {
         times_pressed(keys, at, press) == merge.times(entries[..done], at, :key(press))
       }
+    }
+
+    invariant in_order(keys)
+    invariant every key in keys {
+      every later in entries[done..] { key.at.moment <= later.at.moment }
     }
 
     invariant queue.skip_count() <= entries[..done].count(earlier => is_skip(earlier.action))

@@ -20,6 +20,12 @@ spec fn Queue.times_queued(self, at: Moment, script: Script) -> Int {
   @tracked.count(tracked => tracked.queued == at and tracked.script == script)
 }
 
+pub spec fn in_order(keys: [KeyPress]) -> Bool {
+  every j in 0..keys.size {
+    every i in 0..j { keys[i].at.moment <= keys[j].at.moment }
+  }
+}
+
 spec fn is_skip(action: Action) -> Bool { action is :key(press) and press.key == "skip" }
 
 spec fn Queue.skips_at(self, position: Int) -> [Moment] {
