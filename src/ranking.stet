@@ -1,9 +1,26 @@
 // Ranks the prompts by how often the terminal left their important words unspoken.
 import ./page { Page }
 import ./replay { Announcement }
+import ./speech { Outcome }
 
 // What became of an announcement's important words, taken together.
 type Fate = heard | cut_off | dropped | skipped | unknown
+
+spec fn misses(announcement: Announcement, label: Str) -> Bool {
+  announcement.script.important.get(label) is some(numbers)
+    and any number in numbers { number > announcement.verdict.words_heard }
+}
+
+// It ended this way with an important word missing.
+spec fn is_loss(announcement: Announcement, outcome: Outcome) -> Bool {
+  announcement.verdict.outcome == outcome and any _, numbers in announcement.script.important {
+    any number in numbers { number > announcement.verdict.words_heard }
+  }
+}
+
+spec fn loses_label(announcement: Announcement, label: Str) -> Bool {
+  announcement.verdict.outcome is :cut_off(:terminal) | :dropped and misses(announcement, label)
+}
 
 spec fn is_terminals_loss(announcement: Announcement) -> Bool {
   announcement.verdict.outcome is :cut_off(:terminal) | :dropped
@@ -15,6 +32,10 @@ spec fn is_terminals_loss(announcement: Announcement) -> Bool {
 fn fate_of(announcement: Announcement) -> Fate {
   // The terminal is blamed exactly when it cut off or dropped an important word.
   claim (result is :cut_off | :dropped) == is_terminals_loss(announcement)
+  claim (result is :cut_off) == is_loss(announcement, :cut_off(:terminal))
+  claim (result is :dropped) == is_loss(announcement, :dropped)
+  claim (result is :skipped) == is_loss(announcement, :cut_off(:vendor))
+  claim (result is :unknown) == is_loss(announcement, :unknown)
 
   if announcement.missed_labels().is_empty() { return :heard }
   match announcement.verdict.outcome {
@@ -39,8 +60,20 @@ data Tally {
 
 fn Tally.unspoken(self) -> Int { @cut_off + @dropped }
 
+spec fn Tally.times_lost(self, label: Str) -> Int { @labels.get(label) else 0 }
+
 fn Tally.add(edit self, announcement: Announcement) {
+  proved require every label: Text { @times_lost(label) <= @total }
   claim @unspoken() == (old self).unspoken() + Int(is_terminals_loss(announcement))
+  claim @total == old @total + 1
+  claim @cut_off == old @cut_off + Int(is_loss(announcement, :cut_off(:terminal)))
+  claim @dropped == old @dropped + Int(is_loss(announcement, :dropped))
+  claim @skipped == old @skipped + Int(is_loss(announcement, :cut_off(:vendor)))
+  claim @unknown == old @unknown + Int(is_loss(announcement, :unknown))
+  claim @late == old @late + Int(announcement.late_wait is not none)
+  claim every label: Text {
+    @times_lost(label) == (old self).times_lost(label) + Int(loses_label(announcement, label))
+  }
 
   @total += 1
   if announcement.late_wait is not none { @late += 1 }
@@ -54,7 +87,14 @@ fn Tally.add(edit self, announcement: Announcement) {
   }
 
   if fate is :cut_off | :dropped {
-    for label in announcement.missed_labels() { @labels.increment(label) }
+    missed = announcement.missed_labels()
+    for done, label in missed {
+      invariant every other: Text {
+        @times_lost(other) == (old self).times_lost(other) + Int(missed[..done].has(other))
+      }
+
+      @labels.increment(label)
+    }
   }
 }
 
@@ -62,6 +102,26 @@ data Row { prompt: Text, tally: Tally }
 
 spec fn losses(announcements: [read Announcement], prompt: Str) -> Int {
   announcements.count(each_one => each_one.script.prompt == prompt and is_terminals_loss(each_one))
+}
+
+spec fn counts_for(announcement: Announcement, prompt: Str) -> Bool {
+  announcement.script.prompt == prompt and announcement.script.important.size > 0
+}
+
+// Every number in the tally is right for this prompt.
+spec fn Tally.describes(self, announcements: [read Announcement], prompt: Str) -> Bool {
+  @total == announcements.count(one => counts_for(one, prompt))
+    and @cut_off
+      == announcements.count(one => counts_for(one, prompt) and is_loss(one, :cut_off(:terminal)))
+    and @dropped == announcements.count(one => counts_for(one, prompt) and is_loss(one, :dropped))
+    and @skipped
+      == announcements.count(one => counts_for(one, prompt) and is_loss(one, :cut_off(:vendor)))
+    and @unknown == announcements.count(one => counts_for(one, prompt) and is_loss(one, :unknown))
+    and @late == announcements.count(one => counts_for(one, prompt) and one.late_wait is not none)
+    and every label: Text {
+      @times_lost(label)
+        == announcements.count(one => counts_for(one, prompt) and loses_label(one, label))
+    }
 }
 
 // Of two prompts with the same count, the rarer one failed in a larger share of its announcements.
@@ -74,6 +134,28 @@ fn rank(announcements: [read Announcement]) -> List<Row> {
     }
   }
 
+  claim every row in result { row.tally.describes(announcements, row.prompt) }
+
+  // A prompt has one row if any of its announcements has important words, and otherwise none.
+  claim every j in 0..result.size {
+    every i in 0..j { result[i].prompt != result[j].prompt }
+  }
+
+  claim every row in result { row.tally.total > 0 }
+  claim every announcement in announcements {
+    if announcement.script.important.size > 0 {
+      any row in result { row.prompt == announcement.script.prompt }
+    }
+  }
+
+  // Prompts that tie are in order of their totals, and then of their names.
+  claim every i in 1..result.size {
+    (above, below) = (result[i - 1], result[i])
+    if above.tally.unspoken() == below.tally.unspoken() {
+      (above.tally.total, above.prompt) <= (below.tally.total, below.prompt)
+    }
+  }
+
   var tallies = Map<Text, Tally>()
   for done, announcement in announcements {
     invariant every prompt: Text {
@@ -81,7 +163,15 @@ fn rank(announcements: [read Announcement]) -> List<Row> {
     }
 
     invariant every earlier in announcements[..done] {
-      if is_terminals_loss(earlier) { tallies.has(earlier.script.prompt) }
+      if earlier.script.important.size > 0 { tallies.has(earlier.script.prompt) }
+    }
+
+    invariant every prompt: Text {
+      (tallies.get(prompt) else Tally {}).describes(announcements[..done], prompt)
+    }
+
+    invariant every _, tally in tallies {
+      tally.total > 0 and every label: Text { tally.times_lost(label) <= tally.total }
     }
 
     if announcement.script.important.is_empty() { continue }

@@ -40,3 +40,33 @@ test "a cut after the important words costs nothing" {
   announcement.script.important = Map.of_pairs([("amount", [2])])
   expect fate_of(announcement) == :heard
 }
+
+test "each of a row's counts is printed under its own name" {
+  var announcements = List<Announcement>()
+  for (times, events) in [
+    (1, "0 queued a; 1 flushed"),
+    (2, "0 queued a; 300 word a 1; 400 flushed"),
+    (3, "0 queued a; 10 started a; 20 key skip; 30 flushed"),
+    (4, "0 queued a"),
+    (5, "0 queued a; 3000 started a; 4000 finished a"),
+  ] {
+    var announcement = copy history(events).announcements[0]
+    announcement.script.important = Map.of_pairs([("ask", [1]), ("unit", [3]), ("sum", [2])])
+    announcements.grow_by(times, announcement)
+  }
+
+  var plain = copy announcements[0], all = List<read Announcement>(), output = Page()
+  plain.script.important = Map()
+  all.push(plain)
+  for announcement in announcements { all.push(announcement) }
+  write(edit output, all)
+  expect output.text == """
+    Prompts whose important words most often went unspoken
+    1. a: unspoken in 3 of 15 announcements
+      words lost: sum (3), unit (3), ask (1)
+      how: cut off by the terminal (2), dropped (1)
+      not counted: skipped by the vendor (3), unknown (4)
+      timing: started late (5)
+
+    """
+}

@@ -23,6 +23,16 @@ pub data Announcement {
 
 // Returns the labels of the important parts that weren't heard in full.
 pub fn Announcement.missed_labels(self) -> List<Text> {
+  claim every label: Text {
+    result.has(label)
+      == (@script.important.get(label) is some(numbers)
+        and any number in numbers { number > @verdict.words_heard })
+  }
+
+  claim every j in 0..result.size {
+    every i in 0..j { result[i] != result[j] }
+  }
+
   @script.important.filter_map((label, numbers) => {
     if numbers.any(number => number > @verdict.words_heard) { label } else { none }
   })
