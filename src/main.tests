@@ -97,6 +97,28 @@ test "bad lines are named, and the rest is still reported" with scenarios {
   })
 }
 
+test "terminals share neither ids, flushes nor skips" with scenarios {
+  with_tool(() => {
+    speaking = event("00", `"event":"queued","id":"a","prompt":"p","text":"dos euros"`)
+      + event("01", `"event":"started","id":"a"`)
+
+    other = speaking + key("02", "skip") + event("03", `"event":"finished","id":"a"`)
+    log = other.replace("T1", "T2") + speaking + event("02", `"event":"flushed"`)
+    expect transcript_of(log) == CommandResult {
+      stdout: """
+        Transcript of T1, 2027-01-05 (UTC+00:00)
+          09:00:01.000 nothing heard (p a, cut off by the terminal)
+            not heard: "dos euros"
+
+        Transcript of T2, 2027-01-05 (UTC+00:00)
+          09:00:01.000 "dos euros" (p a, completed)
+          09:00:02.000 key skip
+
+        """,
+    }
+  })
+}
+
 test "the summary says when lines were bad" with scenarios {
   with_tool(() => {
     expect run_command("--show summary", input: "?\n?").stdout

@@ -1,5 +1,6 @@
 // Checks the rebuilt queue on logs of any events in any order, with ties and contradictions. The
 // model keeps no queue. It reads the whole log again for each announcement.
+import ./replay { History }
 import ./speech { Outcome }
 import ./story
 
@@ -55,8 +56,10 @@ fn Line.text(self) -> Text {
   }
 }
 
+fn history_of(lines: [Line]) -> History { story.history(lines.map(line => line.text()).join("; ")) }
+
 fn replayed(lines: [Line]) -> List<Told> {
-  story.history(lines.map(line => line.text()).join("; ")).announcements.map(found => Told {
+  history_of(lines).announcements.map(found => Told {
     outcome: found.verdict.outcome,
     words_heard: found.verdict.words_heard,
     is_late: found.late_wait is not none,
@@ -128,10 +131,15 @@ fn unexplained(words_heard: Int, is_late: Bool) -> Told {
   Told { outcome: if words_heard == 3 { :completed } else { :unknown }, words_heard, is_late }
 }
 
-fn model(lines: [Line], turns: [Turn], queued: Size, id: Id) -> Told {
+// Returns the lines after `queued` in which `id` still means that announcement.
+fn life_of(lines: [Line], queued: Size, id: Id) -> [Line] {
   rest = lines[queued + 1..]
   end = rest.find_where(line => line.event == :queued(id) or line.event == :restarted)
-  life = rest[..end else rest.size]
+  rest[..end else rest.size]
+}
+
+fn model(lines: [Line], turns: [Turn], queued: Size, id: Id) -> Told {
+  life = life_of(lines, queued, id)
   stop = life.find_where(line => line.stops(id))
   open = life[..stop else life.size]
   first = open.first_where(line => line.speech(id) is not none)
@@ -235,4 +243,56 @@ fn check_rivals(steps: [(Pause, Event)], more: Int) {
 test "two announcements compete for the voice, in every order" {
   set_time_limit(120s)
   check_rivals([(:tick, :started(:a)), (:tick, each(:started(:b), :skip))], 4)
+}
+
+// Says whether a line contradicts those before it, or names what they never queued.
+fn is_unusable(lines: [Line], position: Size) -> Bool {
+  event = lines[position].event
+  id = match event {
+    :queued(id) | :started(id) | :word(id, _) | :finished(id) | :interrupted(id) => id
+    else => return false
+  }
+
+  queued = meaning(lines, position, id) else return event is not :queued(_)
+  since = lines[queued..position]
+  stop = since.find_where(line => line.stops(id))
+  has_begun = since[..stop else since.size].any(line => line.speech(id) is not none)
+
+  // Speech after a drop is reported at its first line.
+  undoes_drop = stop is not none and since.all(line => line.speech(id) is none)
+  match event {
+    :queued(_) => stop is none and most_words(since, id) < 3
+    :started(_) => has_begun or undoes_drop
+    :word(_, 4) => true
+    :word(_, _) | :finished(_) => undoes_drop
+    else => false
+  }
+}
+
+test "a line is reported exactly when it contradicts the log" (steps: List<(Pause, Event)>) {
+  lines = log_of(steps)
+  reported = history_of(lines).problems.map(problem => problem.origin.line - 1)
+  expect reported == List.filled_by(lines.size, i => i).filter(i => is_unusable(lines, i))
+}
+
+// These times decide where an announcement is in the transcript, and which episode it's linked to.
+test "an announcement is dated by its own lines" (steps: List<(Pause, Event)>) {
+  lines = log_of(steps)
+  announcements = history_of(lines).announcements
+  var next = 0
+  for queued, first in lines {
+    :queued(id) = first.event else continue
+    life = life_of(lines, queued, id)
+    stop = life.first_where(line => line.stops(id))?.at
+    open = life[..life.find_where(line => line.stops(id)) else life.size]
+    signs = open.filter(line => line.speech(id) is not none).map(line => line.at)
+
+    found = announcements[next]
+    next += 1
+    ended = if found.verdict.outcome is :cut_off(_) { stop } else { signs.last() else stop }
+    expect found.queued == story.ms(first.at)
+    expect found.at.moment == story.ms(signs.first() else stop else first.at)
+    expect found.ended == story.ms(ended else first.at)
+    if found.late_wait is some(wait) { expect wait.ms() == signs[0] - first.at }
+  }
 }

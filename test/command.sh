@@ -43,5 +43,13 @@ grep -q 'missing.jsonl' err
 exits_with 2 --late-after soon day.jsonl
 test ! -s out
 
+# A report that's lost isn't passed off as written.
+if test -c /dev/full; then
+  status=0
+  "$PROGRAM" day.jsonl >/dev/full 2>err || status=$?
+  test "$status" = 3
+  grep -q 'the report is incomplete' err
+fi
+
 exits_with 0 --help
 grep -q -e '--episode-gap' out

@@ -1,0 +1,42 @@
+import ./story { history }
+
+fn printed(events: Str) -> Text {
+  var output = Page()
+  write_announcement(edit output, history(events).announcements[0])
+  output.text
+}
+
+test "an unknown announcement's missing words are called neither heard nor unheard" {
+  expect printed("0 queued a") == """
+      00:00:00.000 nothing confirmed (a a, unknown)
+        not confirmed: "Total dos euros" (important: amount)
+
+    """
+  expect printed("0 queued a; 10 started a; 600 word a 2; 700 restarted") == """
+      00:00:00.010 "Total dos" (a a, unknown)
+        not confirmed: "euros" (important: amount)
+
+    """
+}
+
+test "the words are split where the hearing stopped" {
+  words = ["Total", "dos", "euros"]
+  heard = each(1, 2)
+  expect printed("0 queued a; 10 started a; 600 word a {heard}; 700 flushed; 700 finished a") == """
+      00:00:00.010 "{words[..heard].join(" ")}" (a a, cut off by the terminal)
+        not heard: "{words[heard..].join(" ")}" (important: amount)
+
+    """
+}
+
+test "a key is listed before an announcement that answers it at once" {
+  var output = Page()
+  found = history("5 queued a; 5 finished a; 5 key repeat")
+  write(edit output, Terminal { name: "T1", history: found })
+  expect output.text == """
+    Transcript of T1, 1970-01-01 (UTC+00:00)
+      00:00:00.005 key repeat
+      00:00:00.005 "Total dos euros" (a a, completed)
+
+    """
+}
