@@ -77,6 +77,11 @@ test "a late word doesn't take the voice back, so the skip is of the newer annou
     == "cut_off(terminal) 2; cut_off(vendor) 0"
 }
 
+test "a finish that's logged just after the next start doesn't free the voice" {
+  expect told("{overtaken}; 510 word a 3; 520 finished a; 1000 key skip; 1020 flushed")
+    == "completed 3; cut_off(vendor) 0"
+}
+
 test "one skip doesn't explain two interruptions" {
   expect told("{overtaken}; 1000 key skip; 1020 interrupted b; 1020 interrupted a")
     == "cut_off(terminal) 1; cut_off(vendor) 0"
