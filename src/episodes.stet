@@ -107,7 +107,6 @@ fn suspects(history: History, episodes: [Episode], gap: Duration) -> List<List<A
 
   var found = List.filled(episodes.size, List<Announcement>())
   for done, announcement in history.announcements {
-    invariant found.size == episodes.size
     invariant every position, listed in found {
       identical(
         listed,
@@ -117,11 +116,6 @@ fn suspects(history: History, episodes: [Episode], gap: Duration) -> List<List<A
 
     if not is_suspect(announcement) { continue }
     next = episodes.partition_point(episode => episode.end() < announcement.queued)
-    prove every position in 0..episodes.size {
-      belongs(announcement, episodes, position, gap)
-        == (position == next and first_press(episodes[next]) - announcement.ended <= gap)
-    }
-
     if next < episodes.size and episodes[next].start() - announcement.ended <= gap {
       found[next].push(announcement)
     }

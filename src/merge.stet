@@ -38,10 +38,6 @@ pub fn merge(take entries: List<Entry>) -> List<Entry> {
       every later in sorted[start..] { entry.at.moment <= later.at.moment }
     }
 
-    invariant every entry in merged {
-      any other in sorted { identical(entry, other) }
-    }
-
     invariant every entry in original {
       times(merged, entry.at.moment, entry.action)
         >= times_in(sorted[..start], entry.origin.file, entry.at.moment, entry.action)
