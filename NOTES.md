@@ -16,6 +16,9 @@
   between count as heard, though they may only be late reports.
 - **If a skip also clears the queue, did the vendor skip what was waiting?** For now, no. They never
   heard it begin, so it's dropped, and counts against the terminal.
+- **What if a log starts partway through an instant that another log has whole?** For now, ties keep
+  the order of the files, so name the older log first. Otherwise a flush could be put after the
+  announcement that replaced what it flushed.
 - **Does "most often" mean a count or a share?** For now the count, and the share breaks ties.
 - **Is a single repeat request an episode?** For now, yes. An episode ends after 20 s without a repeat
   request or a correction.
@@ -51,7 +54,9 @@
 - An event that's in two files counts once. Twice in one file, it counts twice, even if another file
   has it only once. Its offset and the order of its labels don't make it another event.
 - An episode lists the announcements that were late or not completed, and were waiting or being
-  spoken during it or in the gap before it. Each is listed under the first episode that fits.
+  spoken during it or in the gap before it. Each is listed under the first episode that fits. One
+  that's cut off or dropped lasts until its interruption, and any other until the last that's known
+  of it.
 - The ranking leaves out announcements with no important words. Losing part of an amount is losing
   the amount, and an announcement counts once however many parts it lost. Prompts that tie in count
   and in total are in order of name.
