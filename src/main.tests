@@ -35,6 +35,16 @@ test "logs are merged by time, in whatever order they're named" with scenarios {
   })
 }
 
+test "a flush stays before its replacement when the newer log is named first" with scenarios {
+  with_tool(() => {
+    // The eighth line is a flush, and the ninth is queued at the same instant.
+    lines = morning_log.lines()
+    write_file("older", lines[..each(8, 15)].join("\n"))
+    write_file("newer", lines[8..].join("\n"))
+    expect run_command("newer older") == CommandResult { stdout: morning_report }
+  })
+}
+
 test "an event that's in two logs counts once, but twice in one log counts twice" with scenarios {
   with_tool(() => {
     lines = morning_log.lines()
