@@ -1,3 +1,4 @@
+import random
 import ./log { Origin, Script }
 import ./stamp { Stamp }
 import ./story
@@ -77,6 +78,40 @@ test "merging agrees with a plain count, and ties keep their order" (files: [Lis
   }
 
   expect merge(entries) == expected
+}
+
+// How a line of one terminal's log follows the line before it.
+data Step { is_tie: Bool, starts_file: Bool }
+
+test "a log that's cut into files comes back in order, however they overlap or are named" (
+  steps: List<Step>,
+  overlap: Few,
+  seed: u64,
+) {
+  var whole: List<Entry> = [entry(0, 0, :restarted)], starts: List<Size> = [0], ms = 0
+  for step in steps {
+    if not step.is_tie { ms += 1 }
+
+    // Of two files that start at one instant, only the command line says which is older.
+    latest_start = whole[starts[starts.size - 1]].at.moment
+    if step.starts_file and story.ms(ms) > latest_start { starts.push(whole.size) }
+    whole.push(entry(0, ms, story.action("key {whole.size}")))
+  }
+
+  var pieces = List.filled_by(starts.size, i => {
+    end = starts.get(i + 1) else whole.size
+    copy whole[starts[i]..min(end + overlap, whole.size)]
+  })
+
+  var rng = random.new(seed), entries = List<Entry>()
+  rng.shuffle(edit pieces)
+  for file, piece in pieces {
+    for line in piece {
+      entries.push(Entry { ..line, origin: Origin { file, line: 1 } })
+    }
+  }
+
+  expect merge(entries).map(kept => kept.action) == whole.map(line => line.action)
 }
 
 test "a stuck clock doesn't make merging slow" {
