@@ -16,9 +16,9 @@
   between count as heard, though they may only be late reports.
 - **If a skip also clears the queue, did the vendor skip what was waiting?** For now, no. They never
   heard it begin, so it's dropped, and counts against the terminal.
-- **What if a log starts partway through an instant that another log has whole?** For now, ties keep
-  the order of the files, so name the older log first. Otherwise a flush could be put after the
-  announcement that replaced what it flushed.
+- **Do the logs have a sequence number?** For now they're taken not to, which leaves two guesses. If
+  two files start at the same instant for a terminal, the one that's named first is taken to be
+  older. If the same event happens twice in an instant, once in each of two files, it counts once.
 - **Does "most often" mean a count or a share?** For now the count, and the share breaks ties.
 - **Is a single repeat request an episode?** For now, yes. An episode ends after 20 s without a repeat
   request or a correction.
@@ -50,6 +50,7 @@
 - A line is also reported for an id that wasn't queued, a second start, or a word past the text's end.
 - Blank lines and unknown fields are ignored. An unknown event is a bad line.
 - Each terminal's events are put in order of time, and ties keep the order of the files and lines.
+  But in the first instant that a file has for a terminal, it follows the files that started earlier.
   Times are shown with the offset that the log gave them.
 - An event that's in two files counts once. Twice in one file, it counts twice, even if another file
   has it only once. Its offset and the order of its labels don't make it another event.

@@ -29,8 +29,7 @@ pub fn merge(take entries: List<Entry>) -> List<Entry> {
   }
 
   spec original = entries
-  var sorted = entries
-  sorted.sort_by(entry => entry.at.moment)  // This is stable, so ties keep the log's order.
+  sorted = in_time_order(entries)
   var merged = List<Entry>()
   var start: Size = 0
   while start < sorted.size {
@@ -68,6 +67,20 @@ pub fn merge(take entries: List<Entry>) -> List<Entry> {
   }
 
   merged
+}
+
+// Ties keep the order of the files and lines. But a file may start partway through an instant, so
+// in its first instant it follows the files that started earlier.
+fn in_time_order(take entries: List<Entry>) -> List<Entry> {
+  var starts = Map<Size, Moment>()
+  for entry in entries {
+    edit start = starts.get_or_insert(entry.origin.file, entry.at.moment)
+    start = min(start, entry.at.moment)
+  }
+
+  var sorted = entries
+  sorted.sort_by(entry => (entry.at.moment, starts.get(entry.origin.file) == entry.at.moment))
+  sorted
 }
 
 proof fn keeps_times(instant: [Entry], kept: [Entry], at: Moment, probe: Entry) {

@@ -66,10 +66,12 @@ test "merging agrees with a plain count, and ties keep their order" (files: [Lis
   // The nth of a kind in its file is a copy if an earlier file has n of them.
   var expected = List<Entry>()
   for ms in 0..=2 {
-    for file, lines in files {
-      for position, line in lines {
-        nth = lines[..=position].count(other => other == line)
-        is_copy = files[..file].any(earlier => earlier.count(other => other == line) >= nth)
+    begun = [0, 1, 2].filter(file => files[file].any(line => line.0 < ms))
+    order = begun + [0, 1, 2].filter(file => not begun.has(file))
+    for turn, file in order {
+      for position, line in files[file] {
+        nth = files[file][..=position].count(other => other == line)
+        is_copy = order[..turn].any(earlier => files[earlier].count(other => other == line) >= nth)
         if line.0 == ms and not is_copy {
           expected.push(entry(file, ms, story.action("key {line.1}")))
         }
