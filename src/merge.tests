@@ -124,3 +124,14 @@ test "a stuck clock doesn't make merging slow" {
 
   expect merge(entries).size == 20_000
 }
+
+test "a stuck clock and a stuck id don't make merging slow" {
+  var entries = List<Entry>()
+  for file in 0..2 {
+    for n in 0..60_000 {
+      entries.push(entry(file, 0, queued("a", "p{n}", "dos euros", [])))
+    }
+  }
+
+  expect merge(entries).size == 60_000
+}
