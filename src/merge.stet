@@ -1,5 +1,5 @@
 // Merges one terminal's events from all the logs.
-import ./log { Action, Entry }
+import ./log { Action, Entry, Name, Press, Script, Subject, WordEnd, WordNumbers }
 
 // These count how often something happened at one time, by all the files and by just one.
 pub spec fn times(entries: [Entry], at: Moment, action: Action) -> Int {
@@ -178,71 +178,66 @@ fn number_events(entries: [Entry]) -> List<Size> {
     }
   }
 
-  var numbers = List<Size>(), firsts = Map<(Str, Str, Int), List<Size>>()
+  var numbers = List<Size>(), firsts = Map<Gist, Size>()
   for done, entry in entries {
     invariant numbers.size == done
-    invariant every i, number in numbers {
-      number <= i and entries[number].action == entries[i].action
+    invariant every i, number in numbers { firsts.get(gist(entries[i].action)) == number }
+    invariant every key, first in firsts { first < done and gist(entries[first].action) == key }
+
+    numbers.push(firsts.get_or_insert(gist(entry.action), done))
+  }
+
+  prove every i in 0..entries.size {
+    every j in 0..entries.size {
+      (numbers[i] == numbers[j]) == (entries[i].action == entries[j].action)
     }
-
-    invariant every i in 0..done {
-      every j in 0..done {
-        if entries[i].action == entries[j].action { numbers[i] == numbers[j] }
-      }
-    }
-
-    invariant every _, alike in firsts {
-      every first in alike { first < done and numbers[first] == first }
-    }
-
-    invariant every i, number in numbers {
-      firsts.get(gist(entries[i].action)) is some(alike) and alike.has(number)
-    }
-
-    prove every j in 0..done {
-      if entries[j].action == entry.action {
-        identical(gist(entries[j].action), gist(entry.action))
-      }
-    }
-
-    edit alike = firsts.get_or_insert(gist(entry.action), [])
-    if alike.first_where(first => entries[first].action == entry.action) is some(first) {
-      prove every j in 0..done {
-        if entries[j].action == entry.action {
-          entries[j].action == entries[first].action and numbers[j] == first
-        }
-      }
-
-      numbers.push(first)
-    } else {
-      prove every j in 0..done {
-        if entries[j].action == entry.action {
-          alike.has(numbers[j]) and entries[numbers[j]].action == entry.action
-        }
-      }
-
-      prove every j in 0..done { entries[j].action != entry.action }
-      alike.push(done)
-      numbers.push(done)
-    }
+  } by {
+    gist_is_exact(entries[i].action, entries[j].action)
   }
 
   numbers
 }
 
-// An action can't be a Map's key, but this can. Few actions share one, so few have to be compared
-// even when a terminal's clock is stuck.
-fn gist(action: Action) -> (Str, Str, Int) {
+// An action can't be a Map's key, since its labels are in a Map. Here they're in a sorted list.
+type Gist =
+  | queued(id: Name, prompt: Name, text: Text, labels: List<(Name, WordNumbers)>)
+  | started(Subject)
+  | word(WordEnd)
+  | finished(Subject)
+  | interrupted(Subject)
+  | flushed
+  | restarted
+  | key(Press)
+
+fn gist(action: Action) -> Gist {
   match action {
-    :queued(script) => (script.id, script.text, 0)
-    :word(end) => (end.id, "", end.number)
-    :started(subject) | :finished(subject) | :interrupted(subject) => (subject.id, "", 0)
-    :key(press) => ("", press.key, 0)
-    :flushed | :restarted => ("", "", 0)
+    :queued(script) => :queued(script.id, script.prompt, script.text, sorted_labels(script))
+    :started(subject) => :started(subject)
+    :word(end) => :word(end)
+    :finished(subject) => :finished(subject)
+    :interrupted(subject) => :interrupted(subject)
+    :flushed => :flushed
+    :restarted => :restarted
+    :key(press) => :key(press)
   }
+}
+
+fn sorted_labels(script: Script) -> List<(Name, WordNumbers)> {
+  claim every j in 0..result.size {
+    every i in 0..j { result[i].0 < result[j].0 }
+  }
+
+  claim every pair in result { script.important.get(pair.0) == pair.1 }
+  claim every label, numbers in script.important { result.has((label, numbers)) }
+
+  script.important.map((label, numbers) => (label, numbers)).sorted_by(pair => pair.0[..])
 }
 
 // Looking an action up finds its copies and nothing else, so nothing has to be searched.
 proof fn gist_is_exact(first: Action, second: Action) {
   claim identical(gist(first), gist(second)) == (first == second)
+
+  if first is :queued(a) and second is :queued(b) and a.important == b.important {
+    same_members_sorted(sorted_labels(a), sorted_labels(b), (x, y) => x.0 < y.0)
+  }
 }
