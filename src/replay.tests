@@ -98,7 +98,12 @@ test "an announcement that goes on after another has ended can be skipped" {
   expect told("{ended}; 900 word a 2; 1000 key skip; 1020 interrupted a")
     == "cut_off(vendor) 2; completed 3"
   expect told("{ended}; 1000 key skip; 1020 interrupted a") == "cut_off(terminal) 1; completed 3"
-  expect told("{ended}; 900 word a 2; 1000 key skip; 1020 flushed") == "unknown 2; completed 3"
+}
+
+test "a flush cuts off an announcement that has the voice again" {
+  resumed = "{overtaken}; 700 finished b; 900 word a 2"
+  expect told("{resumed}; 1020 flushed") == "cut_off(terminal) 2; completed 3"
+  expect told("{resumed}; 1000 key skip; 1020 flushed") == "cut_off(vendor) 2; completed 3"
 }
 
 test "an overtaken announcement's word at the instant of a flush isn't heard" {
