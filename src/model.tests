@@ -146,16 +146,15 @@ fn model(lines: [Line], turns: [Turn], queued: Size, id: Id) -> Told {
   is_late = first is some(line) and line.event is :started(_) and line.at - lines[queued].at > 2000
 
   stop_position = stop else return unexplained(most_words(open, id), is_late)
-  began = open.find_where(line => line.speech(id) is not none) else {
+  if first is none {
     if life.any(line => line.speech(id) is not none) { return unexplained(0, is_late) }
     return Told { outcome: :dropped, words_heard: 0, is_late }
   }
 
   stopped = life[stop_position].at
   words_heard = most_words(life.filter(line => line.at < stopped), id)
-  is_overtaken = turns.any(turn => {
-    turn.queued != queued and began < turn.position - (queued + 1) < stop_position
-  })
+  is_overtaken = turns.last_where(turn => turn.position <= queued + stop_position) is some(latest)
+    and latest.queued != queued
 
   if is_overtaken and life[stop_position].event == :flushed {
     return unexplained(words_heard, is_late)
