@@ -41,8 +41,8 @@
 - What's still open at a restart or at the log's end is unknown. A restart forgets all ids.
 - If another announcement has taken over the voice, a later flush isn't blamed for the earlier one,
   which is unknown.
-- An announcement that was taken over has the voice again, and can be skipped, if it starts again or
-  has a word after the other one has ended. A later flush still leaves it unknown.
+- An announcement that was taken over has the voice again, and can be skipped or flushed, if it
+  starts again or has a word after the other one has ended.
 - A skip at the very instant of a start is of the announcement before.
 - An id belongs to one terminal. It may be used again, and then means the newer announcement. If the
   older one hadn't ended, it's unknown, and the line is reported.

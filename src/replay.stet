@@ -259,7 +259,8 @@ fn Queue.advance(edit self, id: Str, words: Size, at: Stamp) {
 }
 
 fn Queue.pass_voice(edit self, to: Size?, at: Stamp) {
-  if @voice.holder is some(holder) and to != holder { @tracked[holder].is_overtaken = true }
+  if @voice.holder is some(holder) { @tracked[holder].is_overtaken = true }
+  if to is some(taker) { @tracked[taker].is_overtaken = false }
   @voice.pass(to, at.moment)
 }
 
