@@ -70,6 +70,19 @@ test "an interruption that's logged just after the next start still counts" {
 
 const overtaken = "0 queued a; 100 started a; 400 word a 1; 500 queued b; 500 started b"
 
+test "words that end while another announcement has the voice weren't heard" {
+  drowned = "{overtaken}; 800 word a 2; 1100 word a 3"
+  expect told("{drowned}; 1200 interrupted a; 1500 finished b")
+    == "cut_off(terminal) 1; completed 3"
+  expect told("{drowned}; 1500 finished b") == "unknown 1; completed 3"
+}
+
+test "an announcement that ends at the instant that the next one starts is completed" {
+  events = each("900 finished a; 900 started b", "900 started b; 900 finished a")
+  expect told("{speaking}; 310 queued b; {events}; 1000 interrupted a; 1100 flushed")
+    == "completed 3; cut_off(terminal) 0"
+}
+
 test "a late word doesn't take the voice back, so the skip is of the newer announcement alone" {
   expect told("{overtaken}; 520 word a 2; 1000 key skip; 1020 flushed")
     == "unknown 2; cut_off(vendor) 0"
