@@ -127,6 +127,13 @@ fn turns_in(lines: [Line]) -> List<Turn> {
   turns
 }
 
+// Returns when an announcement lost the voice, if it's without it at this line.
+fn lost_voice(lines: [Line], turns: [Turn], queued: Size, position: Int) -> Int? {
+  own = try turns.find_last_where(turn => turn.position <= position and turn.queued == queued)
+  next = try turns.get(own + 1)
+  if next.position <= position { lines[next.position].at } else { none }
+}
+
 fn unexplained(words_heard: Int, is_late: Bool) -> Told {
   Told { outcome: if words_heard == 3 { :completed } else { :unknown }, words_heard, is_late }
 }
@@ -145,17 +152,21 @@ fn model(lines: [Line], turns: [Turn], queued: Size, id: Id) -> Told {
   first = open.first_where(line => line.speech(id) is not none)
   is_late = first is some(line) and line.event is :started(_) and line.at - lines[queued].at > 2000
 
-  stop_position = stop else return unexplained(most_words(open, id), is_late)
+  var audible = List<Line>()
+  for i, line in open {
+    lost = lost_voice(lines, turns, queued, queued + 1 + i)
+    if lost is none or lost == line.at { audible.push(line) }
+  }
+
+  stop_position = stop else return unexplained(most_words(audible, id), is_late)
   if first is none {
     if life.any(line => line.speech(id) is not none) { return unexplained(0, is_late) }
     return Told { outcome: :dropped, words_heard: 0, is_late }
   }
 
   stopped = life[stop_position].at
-  words_heard = most_words(life.filter(line => line.at < stopped), id)
-  is_overtaken = turns.last_where(turn => turn.position <= queued + stop_position) is some(latest)
-    and latest.queued != queued
-
+  words_heard = most_words(audible.filter(line => line.at < stopped), id)
+  is_overtaken = lost_voice(lines, turns, queued, queued + 1 + stop_position) is not none
   if is_overtaken and life[stop_position].event == :flushed {
     return unexplained(words_heard, is_late)
   }

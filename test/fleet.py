@@ -53,6 +53,8 @@ def sale(terminal, now):
         words = PROMPTS[prompt][0].split()
         now += rng.randint(1, 100)
         log(now, "started", id=id)
+        if overtaken:  # The engine still reports the word that was talked over.
+            log(now + 5, "word", id=overtaken, number=len(truth[overtaken][2]) + 1)
         is_late = now - queued > 2000
         outcome = rng.choices(["completed", TERMINAL, VENDOR, "unknown"], [75, 13, 10, 2])[0]
         heard = len(words) if outcome == "completed" else rng.randrange(len(words))
