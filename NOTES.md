@@ -12,8 +12,9 @@
   even repeat, counts as the terminal's doing.
 - **What if an announcement starts while another is being spoken?** For now, a terminal has one
   voice, and the newer one takes it over. A skip is then of the newer one alone. If the log goes on
-  to interrupt the earlier one by its id, the terminal cut it off. Its words that were logged in
-  between count as heard, though they may only be late reports.
+  to interrupt the earlier one by its id, the terminal cut it off. Its words that end while the
+  newer one has the voice aren't heard. So if an engine stamps a last word just after the next start,
+  that announcement is unknown.
 - **If a skip also clears the queue, did the vendor skip what was waiting?** For now, no. They never
   heard it begin, so it's dropped, and counts against the terminal.
 - **Do the logs have a sequence number?** For now they're taken not to, which leaves two guesses. If

@@ -55,9 +55,10 @@ type Tracked {
   queued: Moment,
   at: Stamp,
   last_sign: Moment,
-  wait: Duration? = none,      // This stays none if the log doesn't have the start.
-  skips: List<Moment> = [],    // The skip key was pressed at these times, while it had the voice.
-  is_overtaken: Bool = false,  // Another announcement has taken the voice from it.
+  wait: Duration? = none,     // This stays none if the log doesn't have the start.
+  skips: List<Moment> = [],   // The skip key was pressed at these times, while it had the voice.
+  overtaken: Moment? = none,  // Another took the voice from it then, and it hasn't had it since.
+  is_finished: Bool = false,  // The log has its last word, whether or not that was heard.
 }
   claim @evidence.word_count == @script.words().size
   claim if @evidence.began is some(began) { @at.moment == began }
@@ -253,14 +254,15 @@ fn Queue.advance(edit self, id: Str, words: Size, at: Stamp) {
 
   edit tracked = @tracked[position]
   tracked.speak(at)
-  if tracked.evidence.stop is not some(:lost) {
+  if words == word_count { tracked.is_finished = true }
+  if tracked.evidence.stop is not some(:lost) and not tracked.is_silenced(at.moment) {
     tracked.evidence.progress.push(Progress { at: at.moment, words })
   }
 }
 
 fn Queue.pass_voice(edit self, to: Size?, at: Stamp) {
-  if @voice.holder is some(holder) { @tracked[holder].is_overtaken = true }
-  if to is some(taker) { @tracked[taker].is_overtaken = false }
+  if @voice.holder is some(holder) { @tracked[holder].overtaken = at.moment }
+  if to is some(taker) { @tracked[taker].overtaken = none }
   @voice.pass(to, at.moment)
 }
 
@@ -288,9 +290,10 @@ fn Queue.restart(edit self) {
   @by_id = Map()
 }
 
-fn Tracked.has_ended(self) -> Bool {
-  @evidence.stop is not none or @evidence.progress.any(step => step.words == @evidence.word_count)
-}
+fn Tracked.has_ended(self) -> Bool { @evidence.stop is not none or @is_finished }
+
+// One announcement often ends at the very instant that the next begins, so that instant is shared.
+fn Tracked.is_silenced(self, at: Moment) -> Bool { @overtaken is some(since) and since < at }
 
 fn Tracked.speak(edit self, at: Stamp) {
   if @evidence.stop is none {
@@ -312,7 +315,7 @@ fn Tracked.interrupt(edit self, at: Stamp) {
 // One that was overtaken had already ended, in a way that the log doesn't show. Even so, a word of
 // it that ends at the instant of the flush isn't heard.
 fn Tracked.flush(edit self, at: Stamp) {
-  if @is_overtaken and @evidence.stop is none {
+  if @overtaken is not none and @evidence.stop is none {
     @evidence.progress.retain(step => step.at < at.moment)
     @lose()
   } else {

@@ -85,14 +85,14 @@ test "an announcement that ends at the instant that the next one starts is compl
 
 test "a late word doesn't take the voice back, so the skip is of the newer announcement alone" {
   expect told("{overtaken}; 520 word a 2; 1000 key skip; 1020 flushed")
-    == "unknown 2; cut_off(vendor) 0"
+    == "unknown 1; cut_off(vendor) 0"
   expect told("{overtaken}; 520 word a 2; 1000 key skip; 1020 interrupted a; 1020 interrupted b")
-    == "cut_off(terminal) 2; cut_off(vendor) 0"
+    == "cut_off(terminal) 1; cut_off(vendor) 0"
 }
 
 test "a finish that's logged just after the next start doesn't free the voice" {
   expect told("{overtaken}; 510 word a 3; 520 finished a; 1000 key skip; 1020 flushed")
-    == "completed 3; cut_off(vendor) 0"
+    == "unknown 1; cut_off(vendor) 0"
 }
 
 test "one skip doesn't explain two interruptions" {
@@ -126,6 +126,7 @@ test "an overtaken announcement's word at the instant of a flush isn't heard" {
 
 test "an id can be used again once its announcement has ended" {
   expect told("{speaking}; 900 finished a; 1000 queued a; 1100 flushed") == "completed 3; dropped 0"
+  expect told("{overtaken}; 600 finished a; 700 queued a") == "unknown 1; unknown 0; unknown 0"
 }
 
 test "events that contradict the log are reported" {
