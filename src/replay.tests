@@ -106,6 +106,21 @@ test "a skip up to the instant of a takeover is of the earlier announcement" {
     == "cut_off(vendor) 1; cut_off(terminal) 0"
 }
 
+test "a skip explains a takeover, however late the interruption is logged" {
+  expect told("{speaking}; 310 queued b; 490 key skip; 500 started b; 1020 interrupted a")
+    == "cut_off(vendor) 1; unknown 0"
+}
+
+test "a flush doesn't hide the interruption of an announcement that was taken over" {
+  events = each("600 interrupted a; 600 flushed", "600 flushed; 600 interrupted a")
+  expect told("{overtaken}; {events}") == "cut_off(terminal) 1; cut_off(terminal) 0"
+}
+
+test "a flush reaches the announcement that had the voice up to that instant" {
+  expect told("{speaking}; 310 queued b; 490 key skip; 500 started b; 500 flushed")
+    == "cut_off(vendor) 1; cut_off(terminal) 0"
+}
+
 test "an announcement that goes on after another has ended can be skipped" {
   ended = "{overtaken}; 700 finished b"
   expect told("{ended}; 900 word a 2; 1000 key skip; 1020 interrupted a")
