@@ -164,16 +164,18 @@ fn model(lines: [Line], turns: [Turn], queued: Size, id: Id) -> Told {
     return Told { outcome: :dropped, words_heard: 0, is_late }
   }
 
-  stopped = life[stop_position].at
-  words_heard = most_words(audible.filter(line => line.at < stopped), id)
-  is_overtaken = lost_voice(lines, turns, queued, queued + 1 + stop_position) is not none
-  if is_overtaken and life[stop_position].event == :flushed {
-    return unexplained(words_heard, is_late)
+  logged = life[stop_position].at
+  fell_silent = lost_voice(lines, turns, queued, queued + 1 + stop_position) else logged
+  if fell_silent < logged {
+    spoken = most_words(audible, id)
+    is_named = life.any(line => line.event == :interrupted(id))
+    if spoken == 3 or not is_named { return unexplained(spoken, is_late) }
   }
 
+  words_heard = most_words(audible.filter(line => line.at < fell_silent), id)
   is_skipped = lines.any(line => {
     line.event == :skip
-      and 0 <= stopped - line.at <= 500
+      and 0 <= fell_silent - line.at <= 500
       and turns.last_where(turn => lines[turn.position].at < line.at) is some(heard)
       and heard.queued == queued
   })
@@ -289,6 +291,7 @@ test "a line is reported exactly when it contradicts the log" (steps: List<(Paus
 test "an announcement is dated by its own lines" (steps: List<(Pause, Event)>) {
   lines = log_of(steps)
   announcements = history_of(lines).announcements
+  turns = turns_in(lines)
   var next = 0
   for queued, first in lines {
     :queued(id) = first.event else continue
@@ -299,7 +302,8 @@ test "an announcement is dated by its own lines" (steps: List<(Pause, Event)>) {
 
     found = announcements[next]
     next += 1
-    ended = if found.verdict.outcome is :cut_off(_) { stop } else { signs.last() else stop }
+    cut = lost_voice(lines, turns, queued, queued + 1 + open.size) else stop
+    ended = if found.verdict.outcome is :cut_off(_) { cut } else { signs.last() else stop }
     expect found.queued == story.ms(first.at)
     expect found.at.moment == story.ms(signs.first() else stop else first.at)
     expect found.ended == story.ms(ended else first.at)

@@ -65,7 +65,9 @@ def sale(terminal, now):
 
         if outcome == "completed":
             log(now, "finished", id=id)
-        elif outcome == TERMINAL and position + 1 < len(ids) and not overtaken and rng.random() < 0.5:
+        elif outcome != "unknown" and position + 1 < len(ids) and not overtaken and rng.random() < 0.5:
+            now += 10
+            log(now, "key", key="skip" if outcome == VENDOR else "scan")
             overtaken = id
         elif outcome == "unknown":
             log(now + 5000, "restarted")
@@ -80,12 +82,13 @@ def sale(terminal, now):
             log(now, stop, **({"id": id} if stop == "interrupted" else {}))
             # The engine still reports the word that it was in the middle of.
             log(now + rng.randint(0, 1), "word", id=id, number=heard + 1)
+            # Only now, if ever, does the terminal log that it stopped the earlier one.
+            if overtaken and (stop == "interrupted" or rng.random() < 0.5):
+                log(now, "interrupted", id=overtaken)
+                overtaken = None
             if stop == "flushed":
                 leave_unknown(overtaken)
                 return now + 1
-            if overtaken:  # Only now does the terminal log that it stopped the earlier one.
-                log(now, "interrupted", id=overtaken)
-                overtaken = None
 
     leave_unknown(overtaken)
     return now
