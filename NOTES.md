@@ -12,9 +12,10 @@
   even repeat, counts as the terminal's doing.
 - **What if an announcement starts while another is being spoken?** For now, a terminal has one
   voice, and the newer one takes it over. A skip is then of the newer one alone. If the log goes on
-  to interrupt the earlier one by its id, the terminal cut it off. Its words that end while the
-  newer one has the voice aren't heard. So if an engine stamps a last word just after the next start,
-  that announcement is unknown.
+  to interrupt the earlier one by its id, it was cut off at the takeover. If not, it's unknown, so a
+  terminal that never logs such interruptions has none of them in the ranking's count. Its words
+  that end while the newer one has the voice aren't heard. So if an engine stamps a last word just
+  after the next start, that announcement is unknown.
 - **If a skip also clears the queue, did the vendor skip what was waiting?** For now, no. They never
   heard it begin, so it's dropped, and counts against the terminal.
 - **Do the logs have a sequence number?** For now they're taken not to, which leaves two guesses. If
@@ -41,7 +42,7 @@
 - A `word` or `finished` with no `started` implies a start, but can't make the announcement late.
 - What's still open at a restart or at the log's end is unknown. A restart forgets all ids.
 - If another announcement has taken over the voice, a later flush isn't blamed for the earlier one,
-  which is unknown.
+  which is unknown. A flush at the very instant of the takeover cuts off both.
 - An announcement that was taken over has the voice again, and can be skipped or flushed, if it
   starts again or has a word after the other one has ended.
 - A skip at the very instant of a start is of the announcement before.

@@ -17,7 +17,7 @@ pub data Announcement {
   verdict: Verdict,
   queued: Moment,
   at: Stamp,  // This is when it began, or else when it was dropped, or else when it was queued.
-  ended: Moment,  // This is its interruption, or else the last that's known of it.
+  ended: Moment,  // This is when it was cut off or dropped, or else the last that's known of it.
   late_wait: Duration?,  // This is its whole wait in the queue, if that was too long.
 }
 
@@ -62,6 +62,7 @@ type Tracked {
 }
   claim @evidence.word_count == @script.words().size
   claim if @evidence.began is some(began) { @at.moment == began }
+  claim if @overtaken is not none { @evidence.began is not none }
 
 type Queue {
   tracked: List<Tracked> = [],
@@ -126,11 +127,16 @@ pub fn replay(entries: [Entry], timing: Timing) -> History {
     }
   }
 
-  // What's cut off or dropped ends at a flush, or at an interruption that names it.
+  // What's cut off or dropped ends at a flush, or at an interruption that names it. A cut may
+  // be dated before that, at a takeover, which some event of speech marks.
   claim every announcement in result.announcements {
     if announcement.verdict.outcome is :cut_off(_) | :dropped {
       any entry in entries {
-        stops(entry.action, announcement.script) and entry.at.moment == announcement.ended
+        stops(entry.action, announcement.script)
+          and (entry.at.moment == announcement.ended
+            or (announcement.verdict.outcome is :cut_off(_)
+              and announcement.ended < entry.at.moment
+              and has_speech_at(entries, announcement.ended)))
       }
     }
   }
@@ -163,6 +169,11 @@ pub fn replay(entries: [Entry], timing: Timing) -> History {
     }
 
     invariant every tracked in queue.tracked { tracked.is_backed_by(entries) }
+    invariant every tracked in queue.tracked {
+      if tracked.overtaken is some(since) {
+        every later in entries[done..] { since <= later.at.moment }
+      }
+    }
 
     if entry.action is :key(press) { keys.push(KeyPress { at: entry.at, press }) }
     queue.apply(entry.action, entry.at) catch conflict {
@@ -255,14 +266,15 @@ fn Queue.advance(edit self, id: Str, words: Size, at: Stamp) {
   edit tracked = @tracked[position]
   tracked.speak(at)
   if words == word_count { tracked.is_finished = true }
-  if tracked.evidence.stop is not some(:lost) and not tracked.is_silenced(at.moment) {
+  if tracked.evidence.stop is some(:lost) or tracked.is_silenced(at.moment) { return }
+  if words > tracked.words_spoken() {
     tracked.evidence.progress.push(Progress { at: at.moment, words })
   }
 }
 
 fn Queue.pass_voice(edit self, to: Size?, at: Stamp) {
-  if @voice.holder is some(holder) { @tracked[holder].overtaken = at.moment }
-  if to is some(taker) { @tracked[taker].overtaken = none }
+  if @voice.holder is some(holder) { @tracked[holder].set_overtaken(at.moment) }
+  if to is some(taker) { @tracked[taker].set_overtaken(none) }
   @voice.pass(to, at.moment)
 }
 
@@ -290,6 +302,8 @@ fn Queue.restart(edit self) {
   @by_id = Map()
 }
 
+fn Tracked.words_spoken(self) -> Size { @evidence.progress.last()?.words else 0 }
+
 fn Tracked.has_ended(self) -> Bool { @evidence.stop is not none or @is_finished }
 
 // One announcement often ends at the very instant that the next begins, so that instant is shared.
@@ -305,22 +319,26 @@ fn Tracked.speak(edit self, at: Stamp) {
   }
 }
 
-// Only the first stop counts.
+// Only the first interruption counts. It may be logged well after a takeover, or even after a
+// flush, but the sound stopped at the takeover.
 fn Tracked.interrupt(edit self, at: Stamp) {
-  if @evidence.stop is not none { return }
-  @evidence.stop = :interrupted(at.moment)
-  if @evidence.began is none { (@at, @last_sign) = (at, at.moment) }
+  if @overtaken is some(since) and @words_spoken() < @evidence.word_count {
+    @evidence.stop = :interrupted(since)
+  } else if @evidence.stop is none {
+    @evidence.stop = :interrupted(at.moment)
+    if @evidence.began is none { (@at, @last_sign) = (at, at.moment) }
+  }
 }
 
-// One that was overtaken had already ended, in a way that the log doesn't show. Even so, a word of
-// it that ends at the instant of the flush isn't heard.
+// One that was silenced had already ended, in a way that the log hasn't shown.
 fn Tracked.flush(edit self, at: Stamp) {
-  if @overtaken is not none and @evidence.stop is none {
-    @evidence.progress.retain(step => step.at < at.moment)
-    @lose()
-  } else {
-    @interrupt(at)
-  }
+  if @evidence.stop is not none { return }
+  if @is_silenced(at.moment) { @lose() } else { @interrupt(at) }
+}
+
+// Who has the voice only matters to it from when it begins until it stops.
+fn Tracked.set_overtaken(edit self, since: Moment?) {
+  if @evidence.began is not none and @evidence.stop is none { @overtaken = since }
 }
 
 fn Tracked.lose(edit self) {

@@ -45,27 +45,48 @@ spec fn stops(action: Action, script: Script) -> Bool {
   action is :flushed or (action is :interrupted(subject) and subject.id == script.id)
 }
 
-// Each word and interruption that's recorded for the announcement is one that the log has.
+spec fn is_speech(action: Action) -> Bool { action is :started(_) | :word(_) | :finished(_) }
+
+spec fn has_speech_at(entries: [Entry], at: Moment) -> Bool {
+  any entry in entries { is_speech(entry.action) and entry.at.moment == at }
+}
+
+// Each word, takeover and interruption that's recorded for the announcement is one that the log
+// has.
 spec fn Tracked.is_backed_by(self, entries: [Entry]) -> Bool {
   (every step in @evidence.progress {
     any entry in entries {
       reports_word(entry.action, @script, step.words) and entry.at.moment == step.at
     }
   })
+    and (if @overtaken is some(since) { has_speech_at(entries, since) })
     and if @evidence.stop is some(:interrupted(at)) {
-      any entry in entries { stops(entry.action, @script) and entry.at.moment == at }
+      any entry in entries {
+        stops(entry.action, @script)
+          and (entry.at.moment == at
+            or (@evidence.began is not none
+              and at < entry.at.moment
+              and has_speech_at(entries, at)))
+      }
     }
 }
 
-// Any word or interruption that the announcement has gained since `earlier` is this event's.
+// Any word, takeover or interruption that it has gained since `earlier` is this event's.
 spec fn Tracked.follows(self, earlier: Tracked, action: Action, at: Stamp) -> Bool {
   identical(@script, earlier.script)
     and (every step in @evidence.progress {
       earlier.evidence.progress.has(step)
         or (step.at == at.moment and reports_word(action, @script, step.words))
     })
+    and (if earlier.evidence.began is not none { @evidence.began == earlier.evidence.began })
+    and (if @overtaken is some(since) {
+      earlier.overtaken == since or (since == at.moment and is_speech(action))
+    })
     and if @evidence.stop is some(:interrupted(stopped)) {
-      @evidence.stop == earlier.evidence.stop or (stopped == at.moment and stops(action, @script))
+      @evidence.stop == earlier.evidence.stop
+        or (stops(action, @script)
+          and (stopped == at.moment
+            or (earlier.overtaken == stopped and @evidence.began is not none)))
     }
 }
 
