@@ -40,3 +40,17 @@ test "a key is listed before an announcement that answers it at once" {
 
     """
 }
+
+// Lists the ids of the announcements in a transcript.
+fn listed(events: Str) -> List<Text> {
+  var output = Page()
+  write(edit output, Terminal { name: "T1", history: history(events) })
+  output.text.lines().flat_map(line => ids.filter(id => line.contains("({id} {id},")))
+}
+
+const ids: List<Text> = ["a", "b", "c"]
+
+test "an announcement that jumps the queue is listed first, even by a clock of whole seconds" {
+  expect listed("0 queued a; 0 queued b; 1000 started b; 1000 finished b; 1000 started a")
+    == ["b", "a"]
+}
