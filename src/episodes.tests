@@ -64,3 +64,8 @@ test "suspects are listed in the order in which they began or were dropped" {
     "0 queued a; 0 queued b; 0 queued c; 10 started c; 20 interrupted b; 30 flushed; 40 key correct"
   ) == ["c b a"]
 }
+
+test "suspects keep that order, whichever times tie" {
+  (events, order) = story.each_order()
+  expect suspect_ids("{events}; 40 key correct") == [order.join(" ")]
+}

@@ -39,3 +39,18 @@ pub fn history(story: Str) -> History {
 
   replay.replay(entries, Timing { late_after: 2s, skip_window: 500ms })
 }
+
+// Queues a, b and c, and then starts or drops each, in every order and with every pattern of ties.
+// Returns the story and that order.
+pub fn each_order() -> (Text, List<Text>) {
+  var story = "0 queued a; 0 queued b; 0 queued c", at = 0
+  var waiting: List<Text> = ["a", "b", "c"], order = List<Text>()
+  while not waiting.is_empty() {
+    id = waiting.remove(each(0..waiting.size))
+    at += each(0, 1)
+    story.add("; {at} {each("started", "interrupted")} {id}")
+    order.push(id)
+  }
+
+  (story, order)
+}

@@ -54,3 +54,8 @@ test "an announcement that jumps the queue is listed first, even by a clock of w
   expect listed("0 queued a; 0 queued b; 1000 started b; 1000 finished b; 1000 started a")
     == ["b", "a"]
 }
+
+test "announcements are listed as the log has them begin or drop, whichever times tie" {
+  (events, order) = story.each_order()
+  expect listed(events) == order
+}
