@@ -121,9 +121,7 @@ fn suspects(history: History, episodes: [Episode], gap: Duration) -> List<List<A
     }
   }
 
-  for edit announcements in found {
-    announcements.sort_by(announcement => announcement.at.moment)
-  }
+  for edit announcements in found { announcements.sort_by(announcement => announcement.sequence) }
 
   found
 }

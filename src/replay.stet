@@ -17,6 +17,7 @@ pub data Announcement {
   verdict: Verdict,
   queued: Moment,
   at: Stamp,  // This is when it began, or else when it was dropped, or else when it was queued.
+  sequence: Size,  // This is the position of the event that `at` came from, so it orders ties too.
   ended: Moment,  // This is when it was cut off or dropped, or else the last that's known of it.
   late_wait: Duration?,  // This is its whole wait in the queue, if that was too long.
 }
@@ -54,6 +55,7 @@ type Tracked {
   evidence: Evidence,
   queued: Moment,
   at: Stamp,
+  sequence: Size,
   last_sign: Moment,
   wait: Duration? = none,     // This stays none if the log doesn't have the start.
   skips: List<Moment> = [],   // The skip key was pressed at these times, while it had the voice.
@@ -69,6 +71,7 @@ type Queue {
   by_id: Map<Text, Size> = Map(),
   cleared: Size = 0,  // The announcements before this position were ended by a flush or a restart.
   voice: Voice = Voice(),
+  sequence: Size = 0,  // This counts the events so far.
 }
   claim every id, position in @by_id {
     position < @tracked.size and @tracked[position].script.id == id
@@ -214,6 +217,7 @@ fn Queue.apply(edit self, action: Action, at: Stamp) {
   claim every position, earlier in old @tracked { @tracked[position].follows(earlier, action, at) }
   claim every fresh in @tracked[old @tracked.size..] { fresh.is_backed_by([]) }
 
+  @sequence += 1
   match action {
     :queued(script) => @enqueue(script, at)
     :started(subject) => @start(subject.id, at)
@@ -233,7 +237,14 @@ fn Queue.enqueue(edit self, script: Script, at: Stamp) {
   earlier = @by_id.get(script.id)
   @by_id[script.id] = @tracked.size
   evidence = Evidence { word_count: script.words().size }
-  @tracked.push(Tracked { script, evidence, queued: at.moment, at, last_sign: at.moment })
+  @tracked.push(Tracked {
+    script,
+    evidence,
+    queued: at.moment,
+    at,
+    sequence: @sequence,
+    last_sign: at.moment,
+  })
 
   if earlier is some(position) {
     edit replaced = @tracked[position]
@@ -247,7 +258,7 @@ fn Queue.start(edit self, id: Str, at: Stamp) {
   @pass_voice(@by_id.get(id), at)  // Even an announcement that isn't known takes over the voice.
   edit tracked = @tracked[@find(id)]
   is_again = tracked.evidence.began is not none
-  tracked.speak(at)
+  tracked.speak(at, @sequence)
   if is_again { fail Conflict.started_twice }
   if tracked.evidence.stop is none { tracked.wait = at.moment - tracked.queued }
 }
@@ -264,7 +275,7 @@ fn Queue.advance(edit self, id: Str, words: Size, at: Stamp) {
   if words == word_count { @voice.release(position) }
 
   edit tracked = @tracked[position]
-  tracked.speak(at)
+  tracked.speak(at, @sequence)
   if words == word_count { tracked.is_finished = true }
   if tracked.evidence.stop is some(:lost) or tracked.is_silenced(at.moment) { return }
   if words > tracked.words_spoken() {
@@ -285,13 +296,13 @@ fn Queue.skip(edit self, pressed: Moment) {
 
 fn Queue.interrupt(edit self, id: Str, at: Stamp) {
   position = @find(id)
-  @tracked[position].interrupt(at)
+  @tracked[position].interrupt(at, @sequence)
   @voice.release(position)
 }
 
 // Interrupts what's being spoken and all that's waiting.
 fn Queue.flush(edit self, at: Stamp) {
-  for edit tracked in @tracked[@cleared..] { tracked.flush(at) }
+  for edit tracked in @tracked[@cleared..] { tracked.flush(at, @sequence) }
   @cleared = @tracked.size
 }
 
@@ -309,9 +320,12 @@ fn Tracked.has_ended(self) -> Bool { @evidence.stop is not none or @is_finished 
 // One announcement often ends at the very instant that the next begins, so that instant is shared.
 fn Tracked.is_silenced(self, at: Moment) -> Bool { @overtaken is some(since) and since < at }
 
-fn Tracked.speak(edit self, at: Stamp) {
+fn Tracked.speak(edit self, at: Stamp, sequence: Size) {
   if @evidence.stop is none {
-    if @evidence.began is none { (@evidence.began, @at) = (at.moment, at) }
+    if @evidence.began is none {
+      (@evidence.began, @at, @sequence) = (at.moment, at, sequence)
+    }
+
     @last_sign = at.moment
   } else if @evidence.began is none and @evidence.stop is some(:interrupted(_)) {
     @evidence.stop = :lost
@@ -321,19 +335,19 @@ fn Tracked.speak(edit self, at: Stamp) {
 
 // Only the first interruption counts. It may be logged well after a takeover, or even after a
 // flush, but the sound stopped at the takeover.
-fn Tracked.interrupt(edit self, at: Stamp) {
+fn Tracked.interrupt(edit self, at: Stamp, sequence: Size) {
   if @overtaken is some(since) and @words_spoken() < @evidence.word_count {
     @evidence.stop = :interrupted(since)
   } else if @evidence.stop is none {
     @evidence.stop = :interrupted(at.moment)
-    if @evidence.began is none { (@at, @last_sign) = (at, at.moment) }
+    if @evidence.began is none { (@at, @sequence, @last_sign) = (at, sequence, at.moment) }
   }
 }
 
 // One that was silenced had already ended, in a way that the log hasn't shown.
-fn Tracked.flush(edit self, at: Stamp) {
+fn Tracked.flush(edit self, at: Stamp, sequence: Size) {
   if @evidence.stop is not none { return }
-  if @is_silenced(at.moment) { @lose() } else { @interrupt(at) }
+  if @is_silenced(at.moment) { @lose() } else { @interrupt(at, sequence) }
 }
 
 // Who has the voice only matters to it from when it begins until it stops.
@@ -365,5 +379,13 @@ fn Tracked.conclude(self, timing: Timing) -> Announcement {
   }
 
   late_wait = if @wait is some(wait) and wait > timing.late_after { wait } else { none }
-  Announcement { script: @script, verdict, queued: @queued, at: @at, ended, late_wait }
+  Announcement {
+    script: @script,
+    verdict,
+    queued: @queued,
+    at: @at,
+    sequence: @sequence,
+    ended,
+    late_wait,
+  }
 }

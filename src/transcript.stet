@@ -14,6 +14,14 @@ fn Item.at(self) -> Stamp {
   }
 }
 
+// Keys go first in a tie, so that a key is listed before an announcement that answers it at once.
+fn Item.place(self) -> (Moment, Int) {
+  match self {
+    :key(key) => (key.at.moment, -1)
+    :announcement(announcement) => (announcement.at.moment, announcement.sequence)
+  }
+}
+
 pub table outcome_text(outcome: Outcome) -> Str {
   :completed          => "completed"
   :cut_off(:terminal) => "cut off by the terminal"
@@ -23,11 +31,10 @@ pub table outcome_text(outcome: Outcome) -> Str {
 }
 
 pub fn write(edit page: Page, terminal: Terminal) {
-  // Keys go first, so that a key is listed before an announcement that answers it at once.
   var items = List<Item>()
   for key in terminal.history.keys { items.push(:key(key)) }
   for announcement in terminal.history.announcements { items.push(:announcement(announcement)) }
-  items.sort_by(item => item.at().moment)
+  items.sort_by(item => item.place())
 
   var day: Day? = none
   for item in items {
