@@ -64,6 +64,7 @@ type Tracked {
 }
   claim @evidence.word_count == @script.words().size
   claim if @evidence.began is some(began) { @at.moment == began }
+  claim if @wait is some(wait) { @evidence.began is some(began) and wait == began - @queued }
   claim if @overtaken is not none { @evidence.began is not none }
 
 type Queue {
@@ -127,6 +128,19 @@ pub fn replay(entries: [Entry], timing: Timing) -> History {
     announcement.verdict.words_heard == 0 or any entry in entries {
       reports_word(entry.action, announcement.script, announcement.verdict.words_heard)
         and if announcement.verdict.outcome is :cut_off(_) { entry.at.moment < announcement.ended }
+    }
+  }
+
+  // It's completed exactly when all of its words were heard.
+  claim every announcement in result.announcements {
+    (announcement.verdict.outcome is :completed)
+      == (announcement.verdict.words_heard >= announcement.script.words().size)
+  }
+
+  // It's only called late if it began too long after it was queued, and that's the wait it's given.
+  claim every announcement in result.announcements {
+    if announcement.late_wait is some(wait) {
+      wait == announcement.at.moment - announcement.queued and wait > timing.late_after
     }
   }
 
@@ -363,6 +377,16 @@ fn Tracked.conclude(self, timing: Timing) -> Announcement {
   claim result.verdict.words_heard == 0 or any step in @evidence.progress {
     step.words == result.verdict.words_heard
       and if result.verdict.outcome is :cut_off(_) { step.at < result.ended }
+  }
+
+  // No word and no interruption that was matched to it is overlooked.
+  claim every step in @evidence.progress {
+    min(step.words, @evidence.word_count) <= result.verdict.words_heard
+      or (@evidence.stop is some(:interrupted(at)) and at <= step.at)
+  }
+
+  claim if result.verdict.outcome is not :completed {
+    (result.verdict.outcome is :unknown) == (@evidence.stop is not some(:interrupted(_)))
   }
 
   // A cut is the vendor's exactly when one of this announcement's own skips explains it.
