@@ -39,7 +39,7 @@ fn fate_of(announcement: Announcement) -> Fate {
 
   if announcement.missed_labels().is_empty() { return :heard }
   match announcement.verdict.outcome {
-    :completed => :heard
+    :completed => panic("a completed announcement has no word missing")
     :cut_off(:terminal) => :cut_off
     :cut_off(:vendor) => :skipped
     :dropped => :dropped
