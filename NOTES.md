@@ -5,6 +5,16 @@
   will need converting, or src/log.stet will need changing.
 - **Does the speech engine log every word?** For now, it's taken to. If it doesn't, an interrupted
   announcement loses all the words after the last one that was logged, and the ranking overcounts.
+- **Does it log every start?** For now, a `word` or `finished` with no `started` implies a start at
+  that instant. Such an announcement is never late, however long it waited, and a skip up to that
+  instant isn't of it, so the terminal gets the blame.
+- **Can a terminal's clock go back?** For now, the times are trusted over the order of the lines,
+  with no warning. If a clock is set back, a word from after an interruption can count as heard.
+- **Can part of a log be missing?** For now, it's taken to be whole. If an announcement's end is
+  missing, the next flush cuts it off or drops it, even a day later, unless there was a restart or a
+  takeover first.
+- **Can a late report of a word be told from real speech?** Not in two cases, and for now both count
+  as heard: when its id has been queued again, and when the announcement that took over has ended.
 - **How late is too late?** For now, an announcement is late if it starts more than 2 s after it was
   queued. Being late isn't a fifth outcome: a late announcement still ends in one of the four.
 - **How is a deliberate skip recognized?** For now, the skip key went down while that announcement
@@ -39,7 +49,7 @@
 - A word that ends at the very instant of the interruption isn't heard.
 - An announcement that's interrupted after its last word is completed. Only its first interruption
   counts.
-- A `word` or `finished` with no `started` implies a start, but can't make the announcement late.
+- Words are split at any kind of space, even a no-break space within an amount.
 - What's still open at a restart or at the log's end is unknown. A restart forgets all ids.
 - If another announcement has taken over the voice, a later flush isn't blamed for the earlier one,
   which is unknown. A flush at the very instant of the takeover cuts off both.
@@ -50,6 +60,7 @@
   older one hadn't ended, it's unknown, and the line is reported.
 - An announcement that's spoken after it was dropped is unknown, and the line is reported.
 - A line is also reported for an id that wasn't queued, a second start, or a word past the text's end.
+- The start of an id that wasn't queued takes over the voice, and keeps it until the next start.
 - Blank lines and unknown fields are ignored. An unknown event is a bad line.
 - Each terminal's events are put in order of time, and ties keep the order of the files and lines.
   But in the first instant that a file has for a terminal, it follows the files that started earlier.
@@ -58,7 +69,7 @@
   has it only once. Its offset and the order of its labels don't make it another event.
 - An episode lists the announcements that were late or not completed, and were waiting or being
   spoken during it or in the gap before it. Each is listed under the first episode that fits. One
-  that's cut off or dropped lasts until its interruption, and any other until the last that's known
+  that's cut off or dropped lasts until that happened, and any other until the last that's known
   of it.
 - The ranking leaves out announcements with no important words. Losing part of an amount is losing
   the amount, and an announcement counts once however many parts it lost. Prompts that tie in count
