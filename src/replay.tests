@@ -134,6 +134,17 @@ test "a flush cuts off an announcement that has the voice again" {
   expect told("{resumed}; 1000 key skip; 1020 flushed") == "cut_off(vendor) 2; completed 3"
 }
 
+test "a stray word of a dropped announcement doesn't silence the one that's being spoken" {
+  expect told("0 queued b; 0 flushed; {speaking}; 400 word b 1; 900 finished a")
+    == "unknown 0; completed 3; line 6: announcement b is spoken after it was dropped, so its outcome is unknown"
+}
+
+test "an announcement that wasn't queued gives the voice back when it ends" {
+  found =
+    history("{speaking}; 400 started z; 600 {each("finished", "interrupted")} z; 900 finished a")
+  expect found.announcements[0].verdict.outcome == :completed
+}
+
 test "an overtaken announcement's word at the instant of a flush isn't heard" {
   events = each("900 finished a; 900 flushed", "900 flushed; 900 finished a")
   expect told("{overtaken}; {events}") == "unknown 1; cut_off(terminal) 0"
