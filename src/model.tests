@@ -100,13 +100,20 @@ fn Turn.is_over(self, lines: [Line], end: Size) -> Bool {
     line = lines[position]
     is_end = line.speech(@id) == 3 or line.event == :interrupted(@id)
     if is_end and @queued is not none and meaning(lines, position, @id) == @queued { return true }
+
+    // Speakers that were never queued aren't told apart.
+    if @queued is none
+        and line.event is :finished(id) | :interrupted(id)
+        and meaning(lines, position, id) is none {
+      return true
+    }
   }
 
   false
 }
 
-// A line takes the voice if it's a start, or is progress of something that hadn't begun. Progress
-// of something that's still open also takes it back, once the latest turn is over.
+// A start takes the voice. So does progress of something that's still open, if it hadn't begun or
+// the latest turn is over.
 fn turns_in(lines: [Line]) -> List<Turn> {
   var turns = List<Turn>()
   for position, line in lines {
@@ -115,9 +122,9 @@ fn turns_in(lines: [Line]) -> List<Turn> {
     if line.event is not :started(_) {
       queued = turn.queued else continue
       since = lines[queued..position]
-      stop = since.find_where(earlier => earlier.stops(id))
-      has_begun = since[..stop else since.size].any(earlier => earlier.speech(id) is not none)
-      resumes = stop is none and turns.last() is some(latest) and latest.is_over(lines, position)
+      if since.any(earlier => earlier.stops(id)) { continue }
+      has_begun = since.any(earlier => earlier.speech(id) is not none)
+      resumes = turns.last() is some(latest) and latest.is_over(lines, position)
       if has_begun and not resumes { continue }
     }
 
