@@ -60,7 +60,8 @@
   older one hadn't ended, it's unknown, and the line is reported.
 - An announcement that's spoken after it was dropped is unknown, and the line is reported.
 - A line is also reported for an id that wasn't queued, a second start, or a word past the text's end.
-- The start of an id that wasn't queued takes over the voice, and keeps it until the next start.
+- The start of an id that wasn't queued takes over the voice, and the end of any such id frees it.
+  A word of an announcement that was dropped doesn't take the voice.
 - Blank lines and unknown fields are ignored. An unknown event is a bad line.
 - Each terminal's events are put in order of time, and ties keep the order of the files and lines.
   But in the first instant that a file has for a terminal, it follows the files that started earlier.

@@ -236,7 +236,7 @@ fn Queue.apply(edit self, action: Action, at: Stamp) {
     :queued(script) => @enqueue(script, at)
     :started(subject) => @start(subject.id, at)
     :word(end) => @advance(end.id, end.number, at)
-    :finished(subject) => @advance(subject.id, @tracked[@find(subject.id)].evidence.word_count, at)
+    :finished(subject) => @finish(subject.id, at)
     :interrupted(subject) => @interrupt(subject.id, at)
     :flushed => @flush(at)
     :restarted => @restart()
@@ -284,8 +284,8 @@ fn Queue.advance(edit self, id: Str, words: Size, at: Stamp) {
   if words > word_count { fail Conflict.word_out_of_range }
 
   // While another announcement is being spoken, a word is only a late report, and not a return.
-  resumes = @voice.is_free and @tracked[position].evidence.stop is none
-  if @tracked[position].evidence.began is none or resumes { @pass_voice(position, at) }
+  may_speak = @voice.is_free or @tracked[position].evidence.began is none
+  if may_speak and @tracked[position].evidence.stop is none { @pass_voice(position, at) }
   if words == word_count { @voice.release(position) }
 
   edit tracked = @tracked[position]
@@ -295,6 +295,11 @@ fn Queue.advance(edit self, id: Str, words: Size, at: Stamp) {
   if words > tracked.words_spoken() {
     tracked.evidence.progress.push(Progress { at: at.moment, words })
   }
+}
+
+fn Queue.finish(edit self, id: Str, at: Stamp) {
+  if not @by_id.has(id) { @voice.release(none) }
+  @advance(id, @tracked[@find(id)].evidence.word_count, at)
 }
 
 fn Queue.pass_voice(edit self, to: Size?, at: Stamp) {
@@ -309,9 +314,8 @@ fn Queue.skip(edit self, pressed: Moment) {
 }
 
 fn Queue.interrupt(edit self, id: Str, at: Stamp) {
-  position = @find(id)
-  @tracked[position].interrupt(at, @sequence)
-  @voice.release(position)
+  @voice.release(@by_id.get(id))
+  @tracked[@find(id)].interrupt(at, @sequence)
 }
 
 // Interrupts what's being spoken and all that's waiting.

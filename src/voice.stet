@@ -26,6 +26,6 @@ pub fn Voice.pass(edit self, to: Size?, at: Moment) {
 }
 
 // The holder stays, since a skip can be logged after the interruption that it caused.
-pub fn Voice.release(edit self, position: Size) {
+pub fn Voice.release(edit self, position: Size?) {
   if @holder == position { @is_free = true }
 }
