@@ -1,39 +1,13 @@
 # Notes
 
 ## Open questions about the spec
-- **What do the real logs look like?** SPEC.md gives no format, so README.md defines one. Real logs
-  will need converting, or src/log.stet will need changing.
-- **Does the speech engine log every word?** For now, it's taken to. If it doesn't, an interrupted
-  announcement loses all the words after the last one that was logged, and the ranking overcounts.
-- **Does it log every start?** For now, a `word` or `finished` with no `started` implies a start at
+- **Does the speech engine log every start?** For now, a `word` or `finished` with no `started` implies a start at
   that instant. Such an announcement is never late, however long it waited, and a skip up to that
   instant isn't of it, so the terminal gets the blame.
 - **Can a terminal's clock go back?** For now, the times are trusted over the order of the lines,
   with no warning. If a clock is set back, a word from after an interruption can count as heard.
-- **Can part of a log be missing?** For now, it's taken to be whole. If an announcement's end is
-  missing, the next flush cuts it off or drops it, even a day later, unless there was a restart or a
-  takeover first.
-- **Can a late report of a word be told from real speech?** Not in two cases, and for now both count
-  as heard: when its id has been queued again, and when the announcement that took over has ended.
-- **How late is too late?** For now, an announcement is late if it starts more than 2 s after it was
-  queued. Being late isn't a fifth outcome: a late announcement still ends in one of the four.
-- **How is a deliberate skip recognized?** For now, the skip key went down while that announcement
-  was being spoken, and it was interrupted within 500 ms. Any other key that causes an interruption,
-  even repeat, counts as the terminal's doing.
-- **What if an announcement starts while another is being spoken?** For now, a terminal has one
-  voice, and the newer one takes it over. A skip is then of the newer one alone. If the log goes on
-  to interrupt the earlier one by its id, it was cut off at the takeover. If not, it's unknown, so a
-  terminal that never logs such interruptions has none of them in the ranking's count. Its words
-  that end while the newer one has the voice aren't heard. So if an engine stamps a last word just
-  after the next start, that announcement is unknown.
 - **If a skip also clears the queue, did the vendor skip what was waiting?** For now, no. They never
   heard it begin, so it's dropped, and counts against the terminal.
-- **Do the logs have a sequence number?** For now they're taken not to, which leaves two guesses. If
-  two files start at the same instant for a terminal, the one that's named first is taken to be
-  older. If the same event happens twice in an instant, once in each of two files, it counts once.
-- **Does "most often" mean a count or a share?** For now the count, and the share breaks ties.
-- **Is a single repeat request an episode?** For now, yes. An episode ends after 20 s without a repeat
-  request or a correction.
 
 ## Rules that must always hold
 1. A word is never shown as heard unless the log says that it finished before the interruption.
@@ -46,11 +20,18 @@
 7. A line that can't be used is never passed over in silence.
 
 ## Other rules
+- Being late isn't a fifth outcome: a late announcement still ends in one of the four.
+- A cut is the vendor's if the skip key went down while that announcement was being spoken, and at
+  most `--skip-window` before the cut. A cut that any other key causes, even repeat, is the
+  terminal's.
 - A word that ends at the very instant of the interruption isn't heard.
 - An announcement that's interrupted after its last word is completed. Only its first interruption
   counts.
 - Words are split at any kind of space, even a no-break space within an amount.
 - What's still open at a restart or at the log's end is unknown. A restart forgets all ids.
+- A terminal has one voice, and an announcement that starts takes it over. A skip then cuts off the
+  newer one alone. If the log goes on to interrupt the earlier one by its id, it was cut off at the
+  takeover. Its words that end while the newer one has the voice aren't heard.
 - If another announcement has taken over the voice, a later flush isn't blamed for the earlier one,
   which is unknown. A flush at the very instant of the takeover cuts off both.
 - An announcement that was taken over has the voice again, and can be skipped or flushed, if it
@@ -66,13 +47,15 @@
 - Each terminal's events are put in order of time, and ties keep the order of the files and lines.
   But in the first instant that a file has for a terminal, it follows the files that started earlier.
   Times are shown with the offset that the log gave them.
-- An event that's in two files counts once. Twice in one file, it counts twice, even if another file
-  has it only once. Its offset and the order of its labels don't make it another event.
+- An event that's in two files counts once, even if it really happened twice in that instant. Twice
+  in one file, it counts twice, even if another file has it only once. Its offset and the order of
+  its labels don't make it another event.
+- A single repeat request or correction is an episode.
 - An episode lists the announcements that were late or not completed, and were waiting or being
   spoken during it or in the gap before it. Each is listed under the first episode that fits. One
   that's cut off or dropped lasts until that happened, and any other until the last that's known
   of it.
 - The ranking leaves out announcements with no important words. Losing part of an amount is losing
-  the amount, and an announcement counts once however many parts it lost. Prompts that tie in count
-  and in total are in order of name.
+  the amount, and an announcement counts once however many parts it lost. Prompts are ranked by that
+  count, then by its share of their announcements, and then by name.
 - Control characters from a log are replaced in the report.
