@@ -2,14 +2,15 @@ Summary of 9 announcements on 2 terminals
   completed: 5
   cut off by the terminal: 1
   cut off by the vendor's skip: 1
-  dropped: 1
+  dropped by the terminal: 1
+  dropped by the vendor's skip: 0
   unknown: 1
 Of these, 1 started late.
 
 Prompts whose important words most often went unspoken
 1. balance: unspoken in 1 of 1 announcement
   words lost: amount (1)
-  how: dropped (1)
+  how: dropped by the terminal (1)
 2. prize: unspoken in 1 of 3 announcements
   words lost: amount (1)
   how: cut off by the terminal (1)
@@ -22,14 +23,14 @@ Episodes of confusion
 1. madrid-14, 2027-01-05 (UTC+01:00) at 09:30:04.000: 1 repeat request and 1 correction in 3s
   09:30:00.150 "Cupón premiado con" (prize a1, cut off by the terminal)
     not heard: "veinte euros" (important: amount)
-  09:30:01.600 nothing heard (balance a2, dropped)
+  09:30:01.600 nothing heard (balance a2, dropped by the terminal)
     not heard: "Saldo: ciento diez euros" (important: amount)
 
 Transcript of madrid-14, 2027-01-05 (UTC+01:00)
   09:30:00.000 key scan
   09:30:00.150 "Cupón premiado con" (prize a1, cut off by the terminal)
     not heard: "veinte euros" (important: amount)
-  09:30:01.600 nothing heard (balance a2, dropped)
+  09:30:01.600 nothing heard (balance a2, dropped by the terminal)
     not heard: "Saldo: ciento diez euros" (important: amount)
   09:30:01.650 "Batería baja" (battery a3, completed)
   09:30:04.000 key repeat

@@ -76,7 +76,7 @@ fn is_suspect(announcement: Announcement) -> Bool {
 // before it.
 spec fn may_explain(announcement: Announcement, episode: Episode, gap: Duration) -> Bool {
   (announcement.late_wait is not none
-      or announcement.verdict.outcome is :cut_off(_) | :dropped | :unknown)
+      or announcement.verdict.outcome is :cut_off(_) | :dropped(_) | :unknown)
     and announcement.queued <= last_press(episode)
     and first_press(episode) - announcement.ended <= gap
 }

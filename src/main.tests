@@ -144,7 +144,8 @@ test "an empty log gives an empty report" with scenarios {
           completed: 0
           cut off by the terminal: 0
           cut off by the vendor's skip: 0
-          dropped: 0
+          dropped by the terminal: 0
+          dropped by the vendor's skip: 0
           unknown: 0
         Of these, 0 started late.
 

@@ -168,7 +168,7 @@ fn model(lines: [Line], turns: [Turn], queued: Size, id: Id) -> Told {
   stop_position = stop else return unexplained(most_words(audible, id), is_late)
   if first is none {
     if life.any(line => line.speech(id) is not none) { return unexplained(0, is_late) }
-    return Told { outcome: :dropped, words_heard: 0, is_late }
+    return Told { outcome: :dropped(:terminal), words_heard: 0, is_late }
   }
 
   logged = life[stop_position].at

@@ -3,8 +3,9 @@ import ./page { Page }
 import ./replay { Announcement }
 import ./speech { Outcome }
 
-// What became of an announcement's important words, taken together.
-type Fate = heard | cut_off | dropped | skipped | unknown
+// What became of an announcement's important words, taken together. The vendor's skip cut off one
+// that's `skipped`, and dropped one that's `cleared`.
+type Fate = heard | cut_off | dropped | skipped | cleared | unknown
 
 spec fn misses(announcement: Announcement, label: Str) -> Bool {
   announcement.script.important.get(label) is some(numbers)
@@ -19,11 +20,12 @@ spec fn is_loss(announcement: Announcement, outcome: Outcome) -> Bool {
 }
 
 spec fn loses_label(announcement: Announcement, label: Str) -> Bool {
-  announcement.verdict.outcome is :cut_off(:terminal) | :dropped and misses(announcement, label)
+  announcement.verdict.outcome is :cut_off(:terminal) | :dropped(:terminal)
+    and misses(announcement, label)
 }
 
 spec fn is_terminals_loss(announcement: Announcement) -> Bool {
-  announcement.verdict.outcome is :cut_off(:terminal) | :dropped
+  announcement.verdict.outcome is :cut_off(:terminal) | :dropped(:terminal)
     and any _, numbers in announcement.script.important {
       any number in numbers { number > announcement.verdict.words_heard }
     }
@@ -33,8 +35,9 @@ fn fate_of(announcement: Announcement) -> Fate {
   // The terminal is blamed exactly when it cut off or dropped an important word.
   claim (result is :cut_off | :dropped) == is_terminals_loss(announcement)
   claim (result is :cut_off) == is_loss(announcement, :cut_off(:terminal))
-  claim (result is :dropped) == is_loss(announcement, :dropped)
+  claim (result is :dropped) == is_loss(announcement, :dropped(:terminal))
   claim (result is :skipped) == is_loss(announcement, :cut_off(:vendor))
+  claim (result is :cleared) == is_loss(announcement, :dropped(:vendor))
   claim (result is :unknown) == is_loss(announcement, :unknown)
 
   if announcement.missed_labels().is_empty() { return :heard }
@@ -42,7 +45,8 @@ fn fate_of(announcement: Announcement) -> Fate {
     :completed => panic("a completed announcement has no word missing")
     :cut_off(:terminal) => :cut_off
     :cut_off(:vendor) => :skipped
-    :dropped => :dropped
+    :dropped(:terminal) => :dropped
+    :dropped(:vendor) => :cleared
     :unknown => :unknown
   }
 }
@@ -53,6 +57,7 @@ data Tally {
   cut_off: Size = 0,
   dropped: Size = 0,
   skipped: Size = 0,
+  cleared: Size = 0,
   unknown: Size = 0,
   late: Size = 0,
   labels: Map<Text, Int> = Map(),  // This says how often each important part went unspoken.
@@ -67,8 +72,9 @@ fn Tally.add(edit self, announcement: Announcement) {
   claim @unspoken() == (old self).unspoken() + Int(is_terminals_loss(announcement))
   claim @total == old @total + 1
   claim @cut_off == old @cut_off + Int(is_loss(announcement, :cut_off(:terminal)))
-  claim @dropped == old @dropped + Int(is_loss(announcement, :dropped))
+  claim @dropped == old @dropped + Int(is_loss(announcement, :dropped(:terminal)))
   claim @skipped == old @skipped + Int(is_loss(announcement, :cut_off(:vendor)))
+  claim @cleared == old @cleared + Int(is_loss(announcement, :dropped(:vendor)))
   claim @unknown == old @unknown + Int(is_loss(announcement, :unknown))
   claim @late == old @late + Int(announcement.late_wait is not none)
   claim every label: Text {
@@ -83,6 +89,7 @@ fn Tally.add(edit self, announcement: Announcement) {
     :cut_off => @cut_off += 1
     :dropped => @dropped += 1
     :skipped => @skipped += 1
+    :cleared => @cleared += 1
     :unknown => @unknown += 1
   }
 
@@ -113,9 +120,12 @@ spec fn Tally.describes(self, announcements: [read Announcement], prompt: Str) -
   @total == announcements.count(one => counts_for(one, prompt))
     and @cut_off
       == announcements.count(one => counts_for(one, prompt) and is_loss(one, :cut_off(:terminal)))
-    and @dropped == announcements.count(one => counts_for(one, prompt) and is_loss(one, :dropped))
+    and @dropped
+      == announcements.count(one => counts_for(one, prompt) and is_loss(one, :dropped(:terminal)))
     and @skipped
       == announcements.count(one => counts_for(one, prompt) and is_loss(one, :cut_off(:vendor)))
+    and @cleared
+      == announcements.count(one => counts_for(one, prompt) and is_loss(one, :dropped(:vendor)))
     and @unknown == announcements.count(one => counts_for(one, prompt) and is_loss(one, :unknown))
     and @late == announcements.count(one => counts_for(one, prompt) and one.late_wait is not none)
     and every label: Text {
@@ -196,10 +206,11 @@ pub fn write(edit page: Page, announcements: [read Announcement]) {
     write_counts(edit page, "words lost", labels.map(entry => (entry.value, entry.key)))
     write_counts(edit page, "how", [
       (tally.cut_off, "cut off by the terminal"),
-      (tally.dropped, "dropped"),
+      (tally.dropped, "dropped by the terminal"),
     ])
     write_counts(edit page, "not counted", [
       (tally.skipped, "skipped by the vendor"),
+      (tally.cleared, "dropped by the vendor's skip"),
       (tally.unknown, "unknown"),
     ])
     write_counts(edit page, "timing", [(tally.late, "started late")])

@@ -64,7 +64,7 @@ test "each of a row's counts is printed under its own name" {
     Prompts whose important words most often went unspoken
     1. a: unspoken in 3 of 15 announcements
       words lost: sum (3), unit (3), ask (1)
-      how: cut off by the terminal (2), dropped (1)
+      how: cut off by the terminal (2), dropped by the terminal (1)
       not counted: skipped by the vendor (3), unknown (4)
       timing: started late (5)
 

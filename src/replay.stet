@@ -147,7 +147,7 @@ pub fn replay(entries: [Entry], timing: Timing) -> History {
   // What's cut off or dropped ends at a flush, or at an interruption that names it. A cut may
   // be dated before that, at a takeover, which some event of speech marks.
   claim every announcement in result.announcements {
-    if announcement.verdict.outcome is :cut_off(_) | :dropped {
+    if announcement.verdict.outcome is :cut_off(_) | :dropped(_) {
       any entry in entries {
         stops(entry.action, announcement.script)
           and (entry.at.moment == announcement.ended
@@ -402,7 +402,7 @@ fn Tracked.conclude(self, timing: Timing) -> Announcement {
 
   verdict = speech.judge(@evidence, Skips(@skips, timing.skip_window))
   ended = match (verdict.outcome, @evidence.stop) {
-    (:cut_off(_) | :dropped, some(:interrupted(at))) => at
+    (:cut_off(_) | :dropped(_), some(:interrupted(at))) => at
     else => @last_sign
   }
 

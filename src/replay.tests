@@ -20,13 +20,13 @@ test "a finish stands for all the words, and a word for the start" {
 
 test "a flush cuts off what's being spoken and drops what's waiting" {
   expect told("{speaking}; 350 queued b; 400 flushed; 400 queued c; 900 finished c")
-    == "cut_off(terminal) 1; dropped 0; completed 3"
+    == "cut_off(terminal) 1; dropped(terminal) 0; completed 3"
 }
 
 test "an interruption of one announcement leaves the rest of the queue" {
   expect told(
     "{speaking}; 310 queued b; 320 queued c; 400 interrupted b; 900 finished a; 1800 finished c"
-  ) == "completed 3; dropped 0; completed 3"
+  ) == "completed 3; dropped(terminal) 0; completed 3"
 }
 
 test "words that are reported after the interruption weren't heard" {
@@ -44,7 +44,7 @@ test "a tie goes the same way in either order of lines" {
 test "a skip covers only the announcement that the vendor was hearing" {
   expect told(
     "{speaking}; 310 queued b; 400 key skip; 420 flushed; 430 queued c; 440 started c; 500 flushed"
-  ) == "cut_off(vendor) 1; dropped 0; cut_off(terminal) 0"
+  ) == "cut_off(vendor) 1; dropped(terminal) 0; cut_off(terminal) 0"
 }
 
 test "no other key is a skip" {
@@ -55,7 +55,7 @@ test "no other key is a skip" {
 test "what's open at a restart or at the log's end is unknown" {
   expect told("{speaking}; 310 queued b") == "unknown 1; unknown 0"
   expect told("{speaking}; 310 queued b; 400 restarted; 500 queued a; 600 flushed")
-    == "unknown 1; unknown 0; dropped 0"
+    == "unknown 1; unknown 0; dropped(terminal) 0"
 }
 
 test "a flush isn't blamed for an announcement that another had taken over from" {
@@ -151,7 +151,8 @@ test "an overtaken announcement's word at the instant of a flush isn't heard" {
 }
 
 test "an id can be used again once its announcement has ended" {
-  expect told("{speaking}; 900 finished a; 1000 queued a; 1100 flushed") == "completed 3; dropped 0"
+  expect told("{speaking}; 900 finished a; 1000 queued a; 1100 flushed")
+    == "completed 3; dropped(terminal) 0"
   expect told("{overtaken}; 600 finished a; 700 queued a") == "unknown 1; unknown 0; unknown 0"
 }
 
@@ -162,7 +163,7 @@ test "events that contradict the log are reported" {
   expect told("{speaking}; 400 flushed; 500 started a; 900 finished a")
     == "cut_off(terminal) 1; line 5: announcement a starts again without being queued again"
   expect told("{speaking}; 400 queued a; 500 flushed")
-    == "unknown 1; dropped 0; line 4: announcement a is queued again, but the log never ended the earlier one"
+    == "unknown 1; dropped(terminal) 0; line 4: announcement a is queued again, but the log never ended the earlier one"
   expect told("0 queued a; 5 flushed; 10 started a; 900 finished a")
     == "unknown 0; line 3: announcement a is spoken after it was dropped, so its outcome is unknown"
 }

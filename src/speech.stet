@@ -16,7 +16,7 @@ pub data Evidence {
 }
 
 pub type Cause = vendor | terminal
-pub type Outcome = completed | cut_off(Cause) | dropped | unknown
+pub type Outcome = completed | cut_off(Cause) | dropped(Cause) | unknown
 
 // Speech runs in order, so the words that were heard are always the first ones.
 pub data Verdict { outcome: Outcome, words_heard: Size }
@@ -77,7 +77,7 @@ pub fn judge(evidence: Evidence, skips: Skips) -> Verdict {
     (result.outcome is :unknown) == (evidence.stop is not some(:interrupted(_)))
   }
 
-  claim if result.outcome is :dropped { evidence.began is none }
+  claim if result.outcome is :dropped(_) { evidence.began is none }
 
   // The vendor gets the blame exactly when they pressed skip during it, just before it stopped.
   claim if result.outcome is :cut_off(cause) {
@@ -91,7 +91,7 @@ pub fn judge(evidence: Evidence, skips: Skips) -> Verdict {
   outcome: Outcome = match (evidence.began, evidence.stop) {
     _ if words_heard >= evidence.word_count => :completed
     (_, none | some(:lost)) => :unknown
-    (none, some(:interrupted(_))) => :dropped
+    (none, some(:interrupted(_))) => :dropped(:terminal)
     (some(began), some(:interrupted(at))) =>
       :cut_off(if skips.explain(began, at) { :vendor } else { :terminal })
   }

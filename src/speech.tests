@@ -29,7 +29,8 @@ test "with no interruption in the log, missing words make it unknown" {
 }
 
 test "an announcement that's stopped before it begins is dropped, even after a skip" {
-  expect verdict(Evidence { word_count: 3, stop: :interrupted(ms(2000)) }, [1990]) == (:dropped, 0)
+  expect verdict(Evidence { word_count: 3, stop: :interrupted(ms(2000)) }, [1990])
+    == (:dropped(:terminal), 0)
 }
 
 test "a skip explains only an interruption that closely follows it" {

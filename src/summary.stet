@@ -8,7 +8,8 @@ const outcomes: List<Outcome> = [
   :completed,
   :cut_off(:terminal),
   :cut_off(:vendor),
-  :dropped,
+  :dropped(:terminal),
+  :dropped(:vendor),
   :unknown,
 ]
 

@@ -26,7 +26,8 @@ pub table outcome_text(outcome: Outcome) -> Str {
   :completed          => "completed"
   :cut_off(:terminal) => "cut off by the terminal"
   :cut_off(:vendor)   => "cut off by the vendor's skip"
-  :dropped            => "dropped"
+  :dropped(:terminal) => "dropped by the terminal"
+  :dropped(:vendor)   => "dropped by the vendor's skip"
   :unknown            => "unknown"
 }
 

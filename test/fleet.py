@@ -19,6 +19,8 @@ PROMPTS = {
     "battery": ("Batería baja", {}),
 }
 TERMINAL, VENDOR = "cut off by the terminal", "cut off by the vendor's skip"
+DROPPED, CLEARED = "dropped by the terminal", "dropped by the vendor's skip"
+OUTCOMES = ["completed", TERMINAL, VENDOR, DROPPED, CLEARED, "unknown"]
 
 rng = random.Random(2027)
 events = []
@@ -45,7 +47,7 @@ def sale(terminal, now):
         ids.append(f"n{len(truth)}")
         text, important = PROMPTS[prompt]
         log(now, "queued", id=ids[-1], prompt=prompt, text=text, important=important)
-        truth[ids[-1]] = (prompt, "dropped", [], False)
+        truth[ids[-1]] = (prompt, DROPPED, [], False)
 
     overtaken = None  # The next announcement takes the voice from this one.
     for position, id in enumerate(ids):
@@ -134,7 +136,8 @@ with open("early.jsonl", "w") as early, open("late.jsonl", "w") as late:
 
 outcomes = collections.Counter(outcome for _, outcome, _, _ in truth.values())
 summary = show("summary")
-assert {name: number(n) for name, n in re.findall(r"^  (.+): (.+)$", summary, re.M)} == outcomes
+counted = [(name, number(n)) for name, n in re.findall(r"^  (.+): (.+)$", summary, re.M)]
+assert counted == [(name, outcomes[name]) for name in OUTCOMES]
 assert f"Of these, {sum(is_late for *_, is_late in truth.values()):,} started late." in summary
 
 told = re.findall(
@@ -148,7 +151,7 @@ for prompt, outcome, heard, _ in truth.values():
     important = [word for words in PROMPTS[prompt][1].values() for word in words]
     if important:
         totals[prompt] += 1
-        losses[prompt] += outcome in (TERMINAL, "dropped") and max(important) > len(heard)
+        losses[prompt] += outcome in (TERMINAL, DROPPED) and max(important) > len(heard)
 ranked = re.findall(r"^\d+\. (\w+): unspoken in (\S+) of (\S+)", show("ranking"), re.M)
 assert [(prompt, number(lost), number(total)) for prompt, lost, total in ranked] == [
     (prompt, lost, totals[prompt]) for prompt, lost in losses.most_common()
