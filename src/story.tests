@@ -1,6 +1,7 @@
 // Lets a test write a terminal's events briefly, as in "0 queued a; 10 started a; 300 word a 1".
 // Times are in milliseconds. Every announcement says "Total dos euros", and its prompt is the first
 // letter of its id.
+import time
 import ./log { Action, Entry, Origin, Press, Script, Subject, WordEnd }
 import ./replay { History, Timing }
 import ./stamp { Stamp }
@@ -38,6 +39,41 @@ pub fn history(story: Str) -> History {
   }
 
   replay.replay(entries, Timing { late_after: 2s, skip_window: 500ms })
+}
+
+// A story that's written as a log names each announcement's prompt, as in "0 queued a total".
+table script_fields(prompt: Str) -> Str {
+  "draw"    => `"text":"Cupón diario del martes","important":{"day":[4]}`
+  "total"   => `"text":"Total dos euros","important":{"amount":[2,3]}`
+  "prize"   => `"text":"Cupón premiado con veinte euros","important":{"amount":[4,5]}`
+  "battery" => `"text":"Batería baja"`
+  else      => panic("a story has a bad prompt")
+}
+
+fn event_fields(words: [Str]) -> Text {
+  match words {
+    ["queued", id, prompt] =>
+      `"queued","id":"` + id + `","prompt":"` + prompt + `",` + script_fields(prompt)
+    ["word", id, n] => `"word","id":"` + id + `","number":` + n
+    ["key", key] => `"key","key":"` + key + `"`
+    [event, id] => `"` + event + `","id":"` + id + `"`
+    [event] => `"` + event + `"`
+    else => panic("a story has a bad event")
+  }
+}
+
+// Returns the story as the lines of a log, which begins at 09:30 in Madrid.
+pub fn log_text(story: Str, terminal: Str = "madrid-14", offset: time.Offset = 60) -> Text {
+  opening = time.parse("2027-01-05T08:30:00Z") else panic("the opening is a valid time")
+  var text = ""
+  for event in story.split(';') {
+    words = event.words().list()
+    at = Stamp { moment: opening + Duration.from_ms(number(words[0])), offset }
+    text.add(`{"at":"` + "{at}" + `","terminal":"` + terminal + `","event":`)
+    text.add(event_fields(words[1..]) + "}\n")
+  }
+
+  text
 }
 
 // Queues a, b and c, and then starts or drops each, in every order and with every pattern of ties.
