@@ -141,6 +141,33 @@ fn lost_voice(lines: [Line], turns: [Turn], queued: Size, position: Int) -> Int?
   if next.position <= position { lines[next.position].at } else { none }
 }
 
+// Says whether the line is the first sign of speech of an announcement that was still waiting.
+fn ends_wait(lines: [Line], position: Size) -> Bool {
+  Id.all.any(id => {
+    lines[position].speech(id) is not none
+      and meaning(lines, position, id) is some(queued)
+      and lines[queued..position].all(line => line.speech(id) is none and not line.stops(id))
+  })
+}
+
+fn cause_of_drop(lines: [Line], queued_at: Int, dropped_at: Int) -> speech.Cause {
+  for press in lines {
+    if press.event != :skip or press.at <= queued_at { continue }
+    if not (0 <= dropped_at - press.at <= 500) { continue }
+    var has_started = false
+    for position, line in lines {
+      if press.at <= line.at < dropped_at
+          and (line.event is :started(_) or ends_wait(lines, position)) {
+        has_started = true
+      }
+    }
+
+    if not has_started { return :vendor }
+  }
+
+  :terminal
+}
+
 fn unexplained(words_heard: Int, is_late: Bool) -> Told {
   Told { outcome: if words_heard == 3 { :completed } else { :unknown }, words_heard, is_late }
 }
@@ -168,7 +195,8 @@ fn model(lines: [Line], turns: [Turn], queued: Size, id: Id) -> Told {
   stop_position = stop else return unexplained(most_words(audible, id), is_late)
   if first is none {
     if life.any(line => line.speech(id) is not none) { return unexplained(0, is_late) }
-    return Told { outcome: :dropped(:terminal), words_heard: 0, is_late }
+    cause = cause_of_drop(lines, lines[queued].at, life[stop_position].at)
+    return Told { outcome: :dropped(cause), words_heard: 0, is_late }
   }
 
   logged = life[stop_position].at
@@ -218,7 +246,11 @@ test "keys change only who gets the blame, and with no keys the vendor gets none
   lines = log_of(steps)
   all_on_terminal = replayed(lines).map(told => Told {
     ..told,
-    outcome: if told.outcome is :cut_off(_) { :cut_off(:terminal) } else { told.outcome },
+    outcome: match told.outcome {
+      :cut_off(_) => :cut_off(:terminal)
+      :dropped(_) => :dropped(:terminal)
+      :completed | :unknown => told.outcome
+    },
   })
 
   expect replayed(lines.filter(line => line.event is not :skip | :repeat)) == all_on_terminal
@@ -262,6 +294,33 @@ fn check_rivals(steps: [(Pause, Event)], more: Int) {
 test "two announcements compete for the voice, in every order" {
   set_time_limit(120s)
   check_rivals([(:tick, :started(:a)), (:tick, each(:started(:b), :skip))], 4)
+}
+
+// These are tried in every order while a is being spoken, b is waiting, and c hasn't been queued.
+const around_a_drop: List<Event> = [
+  :skip,
+  :flushed,
+  :interrupted(:b),
+  :queued(:c),
+  :started(:c),
+  :word(:c, 1),
+  :word(:a, 1),
+]
+
+fn check_drops(steps: [(Pause, Event)], more: Int) {
+  lines = log_of(steps)
+  expect replayed(lines) == modeled(lines)
+
+  if more == 0 { return }
+  for event in around_a_drop {
+    for pause in [Pause.tie, :window] { check_drops(steps + [(pause, event)], more - 1) }
+  }
+}
+
+test "a skip, a start and a drop come in every order" {
+  set_time_limit(120s)
+  opening: List<Event> = [:restarted, :queued(:a), :queued(:b), :started(:a)]
+  check_drops(opening.map(event => (Pause.tick, event)), 4)
 }
 
 // Says whether a line contradicts those before it, or names what they never queued.

@@ -123,6 +123,30 @@ pub fn replay(entries: [Entry], timing: Timing) -> History {
     }
   }
 
+  // A drop is only the vendor's if they pressed skip while it waited, and nothing started since.
+  claim every announcement in result.announcements {
+    if announcement.verdict.outcome is :dropped(:vendor) {
+      any press in entries {
+        may_clear(press, announcement, timing) and every entry in entries {
+          if entry.action is :started(_) { not is_between(entry, press, announcement) }
+        }
+      }
+    }
+  }
+
+  // It's only the terminal's if there was speech since every such press.
+  claim every announcement in result.announcements {
+    if announcement.verdict.outcome is :dropped(:terminal) {
+      every press in entries {
+        if may_clear(press, announcement, timing) {
+          any entry in entries {
+            is_speech(entry.action) and is_between(entry, press, announcement)
+          }
+        }
+      }
+    }
+  }
+
   // The log has the end of the last word that's called heard, and has it before any cut.
   claim every announcement in result.announcements {
     announcement.verdict.words_heard == 0 or any entry in entries {

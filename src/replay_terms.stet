@@ -28,6 +28,17 @@ pub spec fn in_order(keys: [KeyPress]) -> Bool {
 
 spec fn is_skip(action: Action) -> Bool { action is :key(press) and press.key == "skip" }
 
+// The entry is a skip from after the announcement was queued, and just before it was dropped.
+spec fn may_clear(press: Entry, dropped: Announcement, timing: Timing) -> Bool {
+  is_skip(press.action)
+    and dropped.queued < press.at.moment <= dropped.ended
+    and dropped.ended - press.at.moment <= timing.skip_window
+}
+
+spec fn is_between(entry: Entry, press: Entry, dropped: Announcement) -> Bool {
+  press.at.moment <= entry.at.moment < dropped.ended
+}
+
 spec fn Queue.skips_at(self, position: Int) -> [Moment] {
   if @tracked.get(position) is some(tracked) { tracked.skips } else { [] }
 }

@@ -89,6 +89,9 @@ def sale(terminal, now):
                 log(now, "interrupted", id=overtaken)
                 overtaken = None
             if stop == "flushed":
+                if outcome == VENDOR:
+                    for waiting in ids[position + 1 :]:
+                        truth[waiting] = (truth[waiting][0], CLEARED, [], False)
                 leave_unknown(overtaken)
                 return now + 1
 
