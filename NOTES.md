@@ -6,13 +6,16 @@
   instant isn't of it, so the terminal gets the blame.
 - **Can a terminal's clock go back?** For now, the times are trusted over the order of the lines,
   with no warning. If a clock is set back, a word from after an interruption can count as heard.
-- **If a skip also clears the queue, did the vendor skip what was waiting?** For now, no. They never
-  heard it begin, so it's dropped, and counts against the terminal.
+- **Does a word ever start something, other than an announcement that was waiting?** For now, no. So
+  a drop after a skip stays the vendor's if all that came between is a word of an id that wasn't
+  queued, of one that was dropped, or of one that goes on after a takeover.
 
 ## Rules that must always hold
 1. A word is never shown as heard unless the log says that it finished before the interruption.
-2. Every queued announcement is reported once, as completed, cut off, dropped or unknown.
-3. A vendor's skip is never blamed on the terminal, nor the terminal's interruption on the vendor.
+2. Every queued announcement is reported once, as completed, cut off, dropped or unknown, and is
+   counted on exactly one of the summary's outcome lines.
+3. A vendor's skip is never blamed on the terminal, nor the terminal's interruption on the vendor,
+   whether the announcement was cut off or dropped.
 4. When the log doesn't show how an announcement ended, its missing words count neither as heard nor
    as unspoken.
 5. Every repeat request and correction is in exactly one episode.
@@ -24,6 +27,12 @@
 - A cut is the vendor's if the skip key went down while that announcement was being spoken, and at
   most `--skip-window` before the cut. A cut that any other key causes, even repeat, is the
   terminal's.
+- A drop, by a flush or an interruption, is the vendor's if one skip press meets all of these, and
+  otherwise it's the terminal's. One press can clear many announcements, and cuts off one at most.
+  - It came after that announcement was queued, and not at the same instant.
+  - It came at the drop's instant, or at most `--skip-window` before.
+  - Nothing started in between. A start at the press's instant is in between, and one at the drop's
+    instant never is. An implied start counts, and so does the start of an id that wasn't queued.
 - A word that ends at the very instant of the interruption isn't heard.
 - An announcement that's interrupted after its last word is completed. Only its first interruption
   counts.

@@ -49,6 +49,7 @@ test "each of a row's counts is printed under its own name" {
     (3, "0 queued a; 10 started a; 20 key skip; 30 flushed"),
     (4, "0 queued a"),
     (5, "0 queued a; 3000 started a; 4000 finished a"),
+    (6, "0 queued a; 20 key skip; 30 flushed"),
   ] {
     var announcement = copy history(events).announcements[0]
     announcement.script.important = Map.of_pairs([("ask", [1]), ("unit", [3]), ("sum", [2])])
@@ -62,10 +63,10 @@ test "each of a row's counts is printed under its own name" {
   write(edit output, all)
   expect output.text == """
     Prompts whose important words most often went unspoken
-    1. a: unspoken in 3 of 15 announcements
+    1. a: unspoken in 3 of 21 announcements
       words lost: sum (3), unit (3), ask (1)
       how: cut off by the terminal (2), dropped by the terminal (1)
-      not counted: skipped by the vendor (3), unknown (4)
+      not counted: skipped by the vendor (3), dropped by the vendor's skip (6), unknown (4)
       timing: started late (5)
 
     """

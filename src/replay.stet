@@ -3,7 +3,7 @@ part replay_terms
 
 import ./log { Action, Entry, Press, Problem, Script }
 import ./merge
-import ./speech { Evidence, Progress, Skips, Verdict }
+import ./speech { Evidence, Progress, Skips, Timeline, Verdict }
 import ./stamp { Stamp }
 import ./voice { Voice }
 
@@ -53,7 +53,6 @@ pub type History {
 type Tracked {
   script: Script,
   evidence: Evidence,
-  queued: Moment,
   at: Stamp,
   sequence: Size,
   last_sign: Moment,
@@ -64,7 +63,9 @@ type Tracked {
 }
   claim @evidence.word_count == @script.words().size
   claim if @evidence.began is some(began) { @at.moment == began }
-  claim if @wait is some(wait) { @evidence.began is some(began) and wait == began - @queued }
+  claim if @wait is some(wait) {
+    @evidence.began is some(began) and wait == began - @evidence.queued
+  }
   claim if @overtaken is not none { @evidence.began is not none }
 
 type Queue {
@@ -223,8 +224,51 @@ pub fn replay(entries: [Entry], timing: Timing) -> History {
     }
   }
 
-  announcements = queue.tracked.map(tracked => tracked.conclude(timing))
+  timeline = timeline_of(entries, queue.tracked, timing.skip_window)
+  announcements = queue.tracked.map(tracked => tracked.conclude(timeline, timing))
+  prove every start in timeline.starts { has_speech_at(entries, start) }
+  prove every announcement in announcements {
+    if announcement.verdict.outcome is :dropped(:terminal) {
+      every press in entries {
+        if may_clear(press, announcement, timing) {
+          any start in timeline.starts { press.at.moment <= start < announcement.ended }
+        }
+      }
+    }
+  }
+
   History { announcements, keys, problems }
+}
+
+// Every `started` is a start, whatever its id. So is the word that an announcement began with.
+fn timeline_of(entries: [Entry], tracked: [Tracked], skip_window: Duration) -> Timeline {
+  claim result.skips.window == skip_window
+  claim every pressed in result.skips.times {
+    any entry in entries { is_skip(entry.action) and entry.at.moment == pressed }
+  }
+
+  claim every entry in entries {
+    (if is_skip(entry.action) { result.skips.times.has(entry.at.moment) })
+      and if entry.action is :started(_) { result.starts.has(entry.at.moment) }
+  }
+
+  claim every start in result.starts {
+    (any entry in entries { entry.action is :started(_) and entry.at.moment == start })
+      or any each_one in tracked { each_one.evidence.began == start }
+  }
+
+  claim every each_one in tracked {
+    if each_one.evidence.began is some(began) { result.starts.has(began) }
+  }
+
+  skips = entries.filter_map(entry => {
+    if entry.action is :key(press) and press.purpose() == :skip { entry.at.moment } else { none }
+  })
+
+  logged =
+    entries.filter_map(entry => if entry.action is :started(_) { entry.at.moment } else { none })
+  began = tracked.filter_map(each_one => each_one.evidence.began)
+  Timeline(Skips(skips, skip_window), logged + began)
 }
 
 fn Queue.apply(edit self, action: Action, at: Stamp) {
@@ -274,15 +318,8 @@ fn Queue.find(self, id: Str) -> Size { @by_id.get(id) else fail Conflict.never_q
 fn Queue.enqueue(edit self, script: Script, at: Stamp) {
   earlier = @by_id.get(script.id)
   @by_id[script.id] = @tracked.size
-  evidence = Evidence { word_count: script.words().size }
-  @tracked.push(Tracked {
-    script,
-    evidence,
-    queued: at.moment,
-    at,
-    sequence: @sequence,
-    last_sign: at.moment,
-  })
+  evidence = Evidence { word_count: script.words().size, queued: at.moment }
+  @tracked.push(Tracked { script, evidence, at, sequence: @sequence, last_sign: at.moment })
 
   if earlier is some(position) {
     edit replaced = @tracked[position]
@@ -298,7 +335,7 @@ fn Queue.start(edit self, id: Str, at: Stamp) {
   is_again = tracked.evidence.began is not none
   tracked.speak(at, @sequence)
   if is_again { fail Conflict.started_twice }
-  if tracked.evidence.stop is none { tracked.wait = at.moment - tracked.queued }
+  if tracked.evidence.stop is none { tracked.wait = at.moment - tracked.evidence.queued }
 }
 
 // Records that the first `words` words have been spoken, which implies a start if none was logged.
@@ -332,7 +369,7 @@ fn Queue.pass_voice(edit self, to: Size?, at: Stamp) {
   @voice.pass(to, at.moment)
 }
 
-// A press goes to the one announcement that the vendor was hearing, so it can't explain two.
+// A press goes to the one announcement that the vendor was hearing, so it can't cut off two.
 fn Queue.skip(edit self, pressed: Moment) {
   if @voice.holder_before(pressed) is some(holder) { @tracked[holder].skips.push(pressed) }
 }
@@ -401,7 +438,7 @@ fn Tracked.lose(edit self) {
   if @evidence.stop is none { @evidence.stop = :lost }
 }
 
-fn Tracked.conclude(self, timing: Timing) -> Announcement {
+fn Tracked.conclude(self, timeline: Timeline, timing: Timing) -> Announcement {
   claim result.verdict.words_heard == 0 or any step in @evidence.progress {
     step.words == result.verdict.words_heard
       and if result.verdict.outcome is :cut_off(_) { step.at < result.ended }
@@ -424,7 +461,11 @@ fn Tracked.conclude(self, timing: Timing) -> Announcement {
     }
   }
 
-  verdict = speech.judge(@evidence, Skips(@skips, timing.skip_window))
+  claim if result.verdict.outcome is :dropped(cause) {
+    (cause is :vendor) == timeline.is_cleared(result.queued, result.ended)
+  }
+
+  verdict = speech.judge(@evidence, Skips(@skips, timing.skip_window), timeline)
   ended = match (verdict.outcome, @evidence.stop) {
     (:cut_off(_) | :dropped(_), some(:interrupted(at))) => at
     else => @last_sign
@@ -434,7 +475,7 @@ fn Tracked.conclude(self, timing: Timing) -> Announcement {
   Announcement {
     script: @script,
     verdict,
-    queued: @queued,
+    queued: @evidence.queued,
     at: @at,
     sequence: @sequence,
     ended,

@@ -41,10 +41,26 @@ test "a tie goes the same way in either order of lines" {
   expect told("{speaking}; 400 flushed; 400 key skip") == "cut_off(vendor) 1"
 }
 
-test "a skip covers only the announcement that the vendor was hearing" {
+test "a skip covers what the vendor was hearing and what was waiting, but nothing later" {
   expect told(
     "{speaking}; 310 queued b; 400 key skip; 420 flushed; 430 queued c; 440 started c; 500 flushed"
-  ) == "cut_off(vendor) 1; dropped(terminal) 0; cut_off(terminal) 0"
+  ) == "cut_off(vendor) 1; dropped(vendor) 0; cut_off(terminal) 0"
+}
+
+// Returns how b ended, if this happened between a skip and its drop.
+fn drop_after(event: Str) -> speech.Outcome {
+  events = "0 queued b; 0 queued c; {speaking}; 400 key skip; 410 {event}; 420 interrupted b"
+  history(events).announcements[0].verdict.outcome
+}
+
+test "any start after a skip makes a drop the terminal's" {
+  event = each("started c", "word c 1", "finished c", "started z", "started a")
+  expect drop_after(event) == :dropped(:terminal)
+}
+
+test "speech that starts nothing leaves the drop to the vendor" {
+  event = each("word a 2", "finished a", "word z 1", "word c 4")
+  expect drop_after(event) == :dropped(:vendor)
 }
 
 test "no other key is a skip" {

@@ -17,7 +17,7 @@ pub spec fn times_pressed(keys: [KeyPress], at: Moment, press: Press) -> Int {
 }
 
 spec fn Queue.times_queued(self, at: Moment, script: Script) -> Int {
-  @tracked.count(tracked => tracked.queued == at and tracked.script == script)
+  @tracked.count(tracked => tracked.evidence.queued == at and tracked.script == script)
 }
 
 pub spec fn in_order(keys: [KeyPress]) -> Bool {
@@ -62,14 +62,15 @@ spec fn has_speech_at(entries: [Entry], at: Moment) -> Bool {
   any entry in entries { is_speech(entry.action) and entry.at.moment == at }
 }
 
-// Each word, takeover and interruption that's recorded for the announcement is one that the log
-// has.
+// Each start, word, takeover and interruption that's recorded for the announcement is one that the
+// log has.
 spec fn Tracked.is_backed_by(self, entries: [Entry]) -> Bool {
   (every step in @evidence.progress {
     any entry in entries {
       reports_word(entry.action, @script, step.words) and entry.at.moment == step.at
     }
   })
+    and (if @evidence.began is some(began) { has_speech_at(entries, began) })
     and (if @overtaken is some(since) { has_speech_at(entries, since) })
     and if @evidence.stop is some(:interrupted(at)) {
       any entry in entries {
@@ -82,14 +83,15 @@ spec fn Tracked.is_backed_by(self, entries: [Entry]) -> Bool {
     }
 }
 
-// Any word, takeover or interruption that it has gained since `earlier` is this event's.
+// Any start, word, takeover or interruption that it has gained since `earlier` is this event's.
 spec fn Tracked.follows(self, earlier: Tracked, action: Action, at: Stamp) -> Bool {
   identical(@script, earlier.script)
     and (every step in @evidence.progress {
       earlier.evidence.progress.has(step)
         or (step.at == at.moment and reports_word(action, @script, step.words))
     })
-    and (if earlier.evidence.began is not none { @evidence.began == earlier.evidence.began })
+    and (@evidence.began == earlier.evidence.began
+      or (earlier.evidence.began is none and @evidence.began == at.moment and is_speech(action)))
     and (if @overtaken is some(since) {
       earlier.overtaken == since or (since == at.moment and is_speech(action))
     })

@@ -10,6 +10,7 @@ pub type Stop =
 // All that the log says about the speaking of one announcement.
 pub data Evidence {
   word_count: Size,
+  queued: Moment,
   began: Moment? = none,  // This is the first sign of speech.
   progress: List<Progress> = [],
   stop: Stop? = none,
@@ -21,8 +22,8 @@ pub type Outcome = completed | cut_off(Cause) | dropped(Cause) | unknown
 // Speech runs in order, so the words that were heard are always the first ones.
 pub data Verdict { outcome: Outcome, words_heard: Size }
 
-// The times at which the skip key was pressed while an announcement had the voice.
-pub type Skips { times: List<Moment>, window: Duration }
+// Times at which the skip key was pressed.
+pub type Skips { pub readonly times: List<Moment>, pub readonly window: Duration }
   claim @times.is_sorted()
 
 // `window` is the longest that the terminal takes to fall silent after a skip.
@@ -33,16 +34,39 @@ pub fn Skips.new(times: [Moment], window: Duration) -> Skips {
   Skips { times: times.sorted(), window }
 }
 
-// A vendor can only skip what is being spoken, so a press from before an announcement began never
-// explains its interruption.
-fn Skips.explain(self, began: Moment, interrupted: Moment) -> Bool {
+// Only a press that came after `since` can explain the interruption.
+fn Skips.explain(self, since: Moment, interrupted: Moment) -> Bool {
   claim result == any pressed in @times {
-    began < pressed <= interrupted and interrupted - pressed <= @window
+    since < pressed <= interrupted and interrupted - pressed <= @window
   }
 
   earlier = @times.partition_point(pressed => pressed <= interrupted)
   latest = @times.get(earlier - 1) else return false
-  began < latest and interrupted - latest <= @window
+  since < latest and interrupted - latest <= @window
+}
+
+// All of a terminal's skips and starts, whichever announcements they were about.
+pub type Timeline { pub readonly skips: Skips, pub readonly starts: List<Moment> }
+  claim @starts.is_sorted()
+
+pub fn Timeline.new(take skips: Skips, starts: [Moment]) -> Timeline {
+  claim result.skips == old skips
+  claim every start: Moment { result.starts.has(start) == starts.has(start) }
+
+  Timeline { skips, starts: starts.sorted() }
+}
+
+// A skip clears what was already waiting. Once anything starts, the terminal has moved on from it.
+pub fn Timeline.is_cleared(self, queued: Moment, dropped: Moment) -> Bool {
+  claim result == any pressed in @skips.times {
+    queued < pressed <= dropped
+      and dropped - pressed <= @skips.window
+      and not any start in @starts { pressed <= start < dropped }
+  }
+
+  earlier = @starts.partition_point(start => start < dropped)
+  since = if @starts.get(earlier - 1) is some(start) { max(queued, start) } else { queued }
+  @skips.explain(since, dropped)
 }
 
 // A speech engine may go on reporting words after its sound has stopped, so the times decide.
@@ -56,7 +80,8 @@ fn Evidence.words_heard(self) -> Size {
   heard
 }
 
-pub fn judge(evidence: Evidence, skips: Skips) -> Verdict {
+// `skips` are the presses from while this announcement had the voice.
+pub fn judge(evidence: Evidence, skips: Skips, timeline: Timeline) -> Verdict {
   // A word is heard exactly when it, or a later one, finished before any interruption.
   claim every number in 1..=evidence.word_count {
     (number <= result.words_heard) == any step in evidence.progress {
@@ -77,9 +102,13 @@ pub fn judge(evidence: Evidence, skips: Skips) -> Verdict {
     (result.outcome is :unknown) == (evidence.stop is not some(:interrupted(_)))
   }
 
-  claim if result.outcome is :dropped(_) { evidence.began is none }
+  claim if result.outcome is :dropped(cause) {
+    evidence.began is none
+      and evidence.stop is some(:interrupted(at))
+      and (cause is :vendor) == timeline.is_cleared(evidence.queued, at)
+  }
 
-  // The vendor gets the blame exactly when they pressed skip during it, just before it stopped.
+  // A cut is the vendor's exactly when they pressed skip during it, just before it stopped.
   claim if result.outcome is :cut_off(cause) {
     evidence.began is some(began)
       and evidence.stop is some(:interrupted(at))
@@ -91,7 +120,8 @@ pub fn judge(evidence: Evidence, skips: Skips) -> Verdict {
   outcome: Outcome = match (evidence.began, evidence.stop) {
     _ if words_heard >= evidence.word_count => :completed
     (_, none | some(:lost)) => :unknown
-    (none, some(:interrupted(_))) => :dropped(:terminal)
+    (none, some(:interrupted(at))) =>
+      :dropped(if timeline.is_cleared(evidence.queued, at) { :vendor } else { :terminal })
     (some(began), some(:interrupted(at))) =>
       :cut_off(if skips.explain(began, at) { :vendor } else { :terminal })
   }

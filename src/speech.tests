@@ -3,11 +3,12 @@ fn ms(n: Int) -> Moment { Moment.epoch() + Duration.from_ms(n) }
 // Three words that begin at 1000 ms, and of which the log has these finishing times.
 fn speaking(word_ends: [Int], stop: Stop?) -> Evidence {
   progress = List.filled_by(word_ends.size, i => Progress { at: ms(word_ends[i]), words: i + 1 })
-  Evidence { word_count: 3, began: ms(1000), progress, stop }
+  Evidence { word_count: 3, queued: ms(0), began: ms(1000), progress, stop }
 }
 
 fn verdict(evidence: Evidence, skips: [Int] = []) -> (Outcome, Int) {
-  found = judge(evidence, Skips(skips.map(n => ms(n)), 500ms))
+  presses = Skips(skips.map(n => ms(n)), 500ms)
+  found = judge(evidence, presses, Timeline(presses, []))
   (found.outcome, found.words_heard)
 }
 
@@ -25,12 +26,13 @@ test "an interruption after the last word takes nothing away" {
 test "with no interruption in the log, missing words make it unknown" {
   expect verdict(speaking([1300], none)) == (:unknown, 1)
   expect verdict(speaking([1300], :lost)) == (:unknown, 1)
-  expect verdict(Evidence { word_count: 3 }) == (:unknown, 0)
+  expect verdict(Evidence { word_count: 3, queued: ms(0) }) == (:unknown, 0)
 }
 
 test "an announcement that's stopped before it begins is dropped, even after a skip" {
-  expect verdict(Evidence { word_count: 3, stop: :interrupted(ms(2000)) }, [1990])
-    == (:dropped(:terminal), 0)
+  waiting = Evidence { word_count: 3, queued: ms(0), stop: :interrupted(ms(2000)) }
+  expect verdict(waiting) == (:dropped(:terminal), 0)
+  expect verdict(waiting, [1990]) == (:dropped(:vendor), 0)
 }
 
 test "a skip explains only an interruption that closely follows it" {
