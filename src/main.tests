@@ -320,3 +320,75 @@ test "the summary and the ranking keep the two kinds of drop apart" with scenari
       }
   })
 }
+
+test "a clock that's set back is reported, and the line is still used" with scenarios {
+  with_tool(() => {
+    expect run_on("--show summary --show transcripts", [
+      "0 queued a total; 100 started a; 400 word a 1; 1500 interrupted a",
+      "600 word a 3; 700 key scan",
+    ])
+      == CommandResult {
+        exit_code: 1,
+        stdout: """
+          Summary of 1 announcement on 1 terminal
+            completed: 1
+            cut off by the terminal: 0
+            cut off by the vendor's skip: 0
+            dropped by the terminal: 0
+            dropped by the vendor's skip: 0
+            unknown: 0
+          Of these, 0 started late.
+          The logs have a problem on 1 line, so this report may be incomplete.
+
+          Transcript of madrid-14, 2027-01-05 (UTC+01:00)
+            09:30:00.100 "Total dos euros" (total a, completed)
+            09:30:00.700 key scan
+
+          """,
+        stderr: "heard: day.jsonl:5: the time is earlier than on this terminal's previous line\n",
+      }
+  })
+}
+
+test "another file, terminal or offset isn't a clock that's set back" with scenarios {
+  with_tool(() => {
+    sale = "0 queued a total; 100 started a; 1100 finished a"
+    write_file("old.jsonl", log_text(sale))
+    write_file(
+      "new.jsonl",
+      log_text("5000 queued b total; 5000 started b")
+        + log_text(sale, terminal: "cádiz-2")
+        + log_text("6000 finished b", offset: 0),
+    )
+
+    expect run_command("--show summary new.jsonl old.jsonl") == CommandResult {
+      stdout: """
+        Summary of 3 announcements on 2 terminals
+          completed: 3
+          cut off by the terminal: 0
+          cut off by the vendor's skip: 0
+          dropped by the terminal: 0
+          dropped by the vendor's skip: 0
+          unknown: 0
+        Of these, 0 started late.
+
+        """,
+    }
+  })
+}
+
+test "a line with two problems has both named, and counts once" with scenarios {
+  with_tool(() => {
+    write_file("other", "\n?")
+    found = run_on("--show summary other", ["2000 key scan; 1000 started z"])
+    expect found.stdout.ends_with(
+      "The logs have a problem on 2 lines, so this report may be incomplete.\n"
+    )
+    expect found.stderr == """
+      heard: other:2: must be JSON, but has a syntax error at byte 0
+      heard: day.jsonl:2: the time is earlier than on this terminal's previous line
+      heard: day.jsonl:2: announcement z wasn't queued earlier in the log
+
+      """
+  })
+}
