@@ -4,6 +4,16 @@ import ./merge
 import ./replay { Announcement, History, Timing }
 
 pub type Logbook { entries: Map<Text, List<Entry>>, problems: List<Problem> }
+  // A terminal's clock never goes back within a file in silence.
+  claim if @problems.is_empty() {
+    every _, filed in @entries {
+      every i in 1..filed.size {
+        if filed[i - 1].origin.file == filed[i].origin.file {
+          filed[i - 1].at.moment <= filed[i].at.moment
+        }
+      }
+    }
+  }
 
 pub data Terminal { name: Text, history: History }
 
