@@ -4,8 +4,6 @@
 - **Does the speech engine log every start?** For now, a `word` or `finished` with no `started` implies a start at
   that instant. Such an announcement is never late, however long it waited, and a skip up to that
   instant isn't of it, so the terminal gets the blame.
-- **Can a terminal's clock go back?** For now, the times are trusted over the order of the lines,
-  with no warning. If a clock is set back, a word from after an interruption can count as heard.
 - **Does a word ever start something, other than an announcement that was waiting?** For now, no. So
   a drop after a skip stays the vendor's if all that came between is a word of an id that wasn't
   queued, of one that was dropped, or of one that goes on after a takeover.
@@ -21,6 +19,7 @@
 5. Every repeat request and correction is in exactly one episode.
 6. A prompt never ranks below one whose important words went unspoken less often.
 7. A line that can't be used is never passed over in silence.
+8. A log whose clock goes back never gets exit status 0.
 
 ## Other rules
 - Being late isn't a fifth outcome: a late announcement still ends in one of the four.
@@ -50,6 +49,9 @@
   older one hadn't ended, it's unknown, and the line is reported.
 - An announcement that's spoken after it was dropped is unknown, and the line is reported.
 - A line is also reported for an id that wasn't queued, a second start, or a word past the text's end.
+- A line is reported if its time is earlier than that of the previous well-formed line for its
+  terminal in its file, as instants and to the microsecond. It's still used, at the time it gives.
+- A line with several problems has each named, and counts once in the summary.
 - The start of an id that wasn't queued takes over the voice, and the end of any such id frees it.
   A word of an announcement that was dropped doesn't take the voice.
 - Blank lines and unknown fields are ignored. An unknown event is a bad line.

@@ -37,15 +37,26 @@ spec fn Logbook.entries_of(self, name: Str) -> [Entry] {
   if @entries.get(name) is some(entries) { entries } else { [] }
 }
 
+// The event is earlier than the last one filed for its terminal, which came from the same file.
+spec fn Logbook.goes_back(self, event: log.Event, file: Int) -> Bool {
+  @entries_of(event.terminal).last() is some(previous)
+    and previous.origin.file == file
+    and previous.at.moment > event.at.moment
+}
+
+// A file's lines have to be added together, and in order.
 pub fn Logbook.add_line(edit self, line: [u8], origin: Origin) {
-  // A line that isn't blank is either reported, or filed under its terminal and no other.
-  claim if not line.trim().is_empty() and log.parse_event(line) fails _ {
+  // A line that isn't blank is reported exactly when it's bad or its clock went back.
+  claim if not line.trim().is_empty()
+      and (log.parse_event(line) fails _
+        or (log.parse_event(line) returns event and (old self).goes_back(event, origin.file))) {
     @problems.map(problem => problem.origin)
       == (old @problems).map(problem => problem.origin) + [origin]
   } else {
     @problems == old @problems
   }
 
+  // A good line is filed under its terminal and no other, even if it's reported.
   claim every name: Text {
     if not line.trim().is_empty()
         and log.parse_event(line) returns event
@@ -64,8 +75,15 @@ pub fn Logbook.add_line(edit self, line: [u8], origin: Origin) {
     return
   }
 
-  entry = Entry { at: event.at, action: event.action.value, origin }
-  @entries.get_or_insert(event.terminal, []).push(entry)
+  edit filed = @entries.get_or_insert(event.terminal, [])
+  if filed.last() is some(previous)
+      and previous.origin.file == origin.file
+      and event.at.moment < previous.at.moment {
+    reason = "the time is earlier than on this terminal's previous line"
+    @problems.push(Problem { origin, reason })
+  }
+
+  filed.push(Entry { at: event.at, action: event.action.value, origin })
 }
 
 // The history has each announcement and key press at least as many times as any one file does.

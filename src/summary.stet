@@ -28,7 +28,8 @@ pub fn write(edit page: Page, findings: Findings) {
   late = announcements.count(announcement => announcement.late_wait is not none)
   page.line("Of these, {late.with_commas()} started late.")
   if not findings.problems.is_empty() {
-    lines = findings.problems.size.with_noun("line")
+    // A line can have several problems.
+    lines = Set.of(findings.problems.map(problem => problem.origin)).size.with_noun("line")
     page.line("The logs have a problem on {lines}, so this report may be incomplete.")
   }
 }
