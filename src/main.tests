@@ -392,3 +392,58 @@ test "a line with two problems has both named, and counts once" with scenarios {
       """
   })
 }
+
+test "a word that implies a start is reported, and the outcome stands" with scenarios {
+  with_tool(() => {
+    expect run_on("--show summary --show transcripts", [
+      "0 queued a total; 3300 key skip; 3320 word a 1; 3325 word a 2; 3330 flushed",
+    ])
+      == CommandResult {
+        exit_code: 1,
+        stdout: """
+          Summary of 1 announcement on 1 terminal
+            completed: 0
+            cut off by the terminal: 1
+            cut off by the vendor's skip: 0
+            dropped by the terminal: 0
+            dropped by the vendor's skip: 0
+            unknown: 0
+          Of these, 0 started late.
+          The logs have a problem on 1 line, so this report may be incomplete.
+
+          Transcript of madrid-14, 2027-01-05 (UTC+01:00)
+            09:30:03.300 key skip
+            09:30:03.320 "Total dos" (total a, cut off by the terminal)
+              not heard: "euros" (important: amount)
+
+          """,
+        stderr: "heard: day.jsonl:3: announcement a is spoken, but its start wasn't logged\n",
+      }
+  })
+}
+
+test "a finish can both set the clock back and imply a start" with scenarios {
+  with_tool(() => {
+    expect run_on("--show summary", ["0 queued a total; 2000 key scan; 1000 finished a"])
+      == CommandResult {
+        exit_code: 1,
+        stdout: """
+          Summary of 1 announcement on 1 terminal
+            completed: 1
+            cut off by the terminal: 0
+            cut off by the vendor's skip: 0
+            dropped by the terminal: 0
+            dropped by the vendor's skip: 0
+            unknown: 0
+          Of these, 0 started late.
+          The logs have a problem on 1 line, so this report may be incomplete.
+
+          """,
+        stderr: """
+          heard: day.jsonl:3: the time is earlier than on this terminal's previous line
+          heard: day.jsonl:3: announcement a is spoken, but its start wasn't logged
+
+          """,
+      }
+  })
+}
