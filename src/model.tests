@@ -323,7 +323,7 @@ test "a skip, a start and a drop come in every order" {
   check_drops(opening.map(event => (Pause.tick, event)), 4)
 }
 
-// Says whether a line contradicts those before it, or names what they never queued.
+// Says whether a line contradicts those before it, or speaks of what they never queued or started.
 fn is_unusable(lines: [Line], position: Size) -> Bool {
   event = lines[position].event
   id = match event {
@@ -342,7 +342,7 @@ fn is_unusable(lines: [Line], position: Size) -> Bool {
     :queued(_) => stop is none and most_words(since, id) < 3
     :started(_) => has_begun or undoes_drop
     :word(_, 4) => true
-    :word(_, _) | :finished(_) => undoes_drop
+    :word(_, _) | :finished(_) => undoes_drop or ends_wait(lines, position)
     else => false
   }
 }

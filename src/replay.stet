@@ -183,6 +183,9 @@ pub fn replay(entries: [Entry], timing: Timing) -> History {
     }
   }
 
+  // No announcement is spoken without a start, unless there's a problem to show for it.
+  claim if result.problems.is_empty() { has_every_start(entries, entries.size) }
+
   var queue = Queue {}, keys = List<KeyPress>(), problems = List<Problem>()
   for done, entry in entries {
     invariant queue.ids() == queued_ids(entries[..done])

@@ -58,6 +58,31 @@ spec fn stops(action: Action, script: Script) -> Bool {
 
 spec fn is_speech(action: Action) -> Bool { action is :started(_) | :word(_) | :finished(_) }
 
+spec fn queues(action: Action, id: Str) -> Bool { action is :queued(script) and script.id == id }
+spec fn starts(action: Action, id: Str) -> Bool { action is :started(subject) and subject.id == id }
+
+// The entries before `end` start this id, and don't queue it again afterward.
+spec fn is_started(entries: [Entry], end: Int, id: Str) -> Bool {
+  any start, entry in entries {
+    start < end and starts(entry.action, id) and every later, other in entries {
+      if start < later < end { not queues(other.action, id) }
+    }
+  }
+}
+
+// Each word and finish before `end` is of an announcement that had been started.
+spec fn has_every_start(entries: [Entry], end: Int) -> Bool {
+  every position, entry in entries {
+    if position < end {
+      match entry.action {
+        :word(word) => is_started(entries, position, word.id)
+        :finished(subject) => is_started(entries, position, subject.id)
+        else => true
+      }
+    }
+  }
+}
+
 spec fn has_speech_at(entries: [Entry], at: Moment) -> Bool {
   any entry in entries { is_speech(entry.action) and entry.at.moment == at }
 }
