@@ -1,9 +1,6 @@
 # Notes
 
 ## Open questions about the spec
-- **Does the speech engine log every start?** For now, a `word` or `finished` with no `started` implies a start at
-  that instant. Such an announcement is never late, however long it waited, and a skip up to that
-  instant isn't of it, so the terminal gets the blame.
 - **Does a word ever start something, other than an announcement that was waiting?** For now, no. So
   a drop after a skip stays the vendor's if all that came between is a word of an id that wasn't
   queued, of one that was dropped, or of one that goes on after a takeover.
@@ -19,7 +16,8 @@
 5. Every repeat request and correction is in exactly one episode.
 6. A prompt never ranks below one whose important words went unspoken less often.
 7. A line that can't be used is never passed over in silence.
-8. A log whose clock goes back never gets exit status 0.
+8. A log whose clock goes back, or that speaks an announcement without starting it, never gets exit
+   status 0.
 
 ## Other rules
 - Being late isn't a fifth outcome: a late announcement still ends in one of the four.
@@ -47,6 +45,9 @@
 - A skip at the very instant of a start is of the announcement before.
 - An id belongs to one terminal. It may be used again, and then means the newer announcement. If the
   older one hadn't ended, it's unknown, and the line is reported.
+- The first `word` or `finished` of an announcement that's still waiting implies a start at that
+  instant, and the line is reported. Such an announcement is never late, and a skip up to that
+  instant doesn't cut it off, so the terminal gets the blame.
 - An announcement that's spoken after it was dropped is unknown, and the line is reported.
 - A line is also reported for an id that wasn't queued, a second start, or a word past the text's end.
 - A line is reported if its time is earlier than that of the previous well-formed line for its

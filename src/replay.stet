@@ -84,6 +84,7 @@ table Conflict      | text: Str {
   never_queued      | "wasn't queued earlier in the log"
   queued_twice      | "is queued again, but the log never ended the earlier one"
   started_twice     | "starts again without being queued again"
+  never_started     | "is spoken, but its start wasn't logged"
   spoken_after_drop | "is spoken after it was dropped, so its outcome is unknown"
   word_out_of_range | "doesn't have that many words"
 }
@@ -220,6 +221,12 @@ pub fn replay(entries: [Entry], timing: Timing) -> History {
       }
     }
 
+    invariant if problems.is_empty() {
+      has_every_start(entries, done) and every id: Text {
+        if queue.expects_words(id) { is_started(entries, done, id) }
+      }
+    }
+
     if entry.action is :key(press) { keys.push(KeyPress { at: entry.at, press }) }
     queue.apply(entry.action, entry.at) catch conflict {
       id = entry.action.id() else panic("only an event with an id can conflict")
@@ -302,6 +309,14 @@ fn Queue.apply(edit self, action: Action, at: Stamp) {
   claim every position, earlier in old @tracked { @tracked[position].follows(earlier, action, at) }
   claim every fresh in @tracked[old @tracked.size..] { fresh.is_backed_by([]) }
 
+  // Unless there's a conflict, a word is only accepted between its id's start and its next queuing.
+  claim if succeeds and spoken_id(action) is some(id) { (old self).expects_words(id) }
+  claim every id: Text {
+    if succeeds and @expects_words(id) {
+      starts(action, id) or ((old self).expects_words(id) and not queues(action, id))
+    }
+  }
+
   @sequence += 1
   match action {
     :queued(script) => @enqueue(script, at)
@@ -348,17 +363,20 @@ fn Queue.advance(edit self, id: Str, words: Size, at: Stamp) {
   if words > word_count { fail Conflict.word_out_of_range }
 
   // While another announcement is being spoken, a word is only a late report, and not a return.
-  may_speak = @voice.is_free or @tracked[position].evidence.began is none
-  if may_speak and @tracked[position].evidence.stop is none { @pass_voice(position, at) }
+  is_open = @tracked[position].evidence.stop is none
+  implies_start = is_open and @tracked[position].evidence.began is none
+  if implies_start or (is_open and @voice.is_free) { @pass_voice(position, at) }
   if words == word_count { @voice.release(position) }
 
   edit tracked = @tracked[position]
   tracked.speak(at, @sequence)
   if words == word_count { tracked.is_finished = true }
-  if tracked.evidence.stop is some(:lost) or tracked.is_silenced(at.moment) { return }
-  if words > tracked.words_spoken() {
+  is_audible = tracked.evidence.stop is not some(:lost) and not tracked.is_silenced(at.moment)
+  if is_audible and words > tracked.words_spoken() {
     tracked.evidence.progress.push(Progress { at: at.moment, words })
   }
+
+  if implies_start { fail Conflict.never_started }
 }
 
 fn Queue.finish(edit self, id: Str, at: Stamp) {

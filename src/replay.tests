@@ -11,22 +11,27 @@ fn told(events: Str) -> Text {
   (verdicts + problems).join("; ")
 }
 
+fn unstarted(line: Int, id: Str) -> Text {
+  "line {line}: announcement {id} is spoken, but its start wasn't logged"
+}
+
 const speaking = "0 queued a; 10 started a; 300 word a 1"
 
 test "a finish stands for all the words, and a word for the start" {
   expect told("0 queued a; 10 started a; 900 finished a") == "completed 3"
-  expect told("0 queued a; 600 word a 2; 700 interrupted a") == "cut_off(terminal) 2"
+  expect told("0 queued a; 600 word a 2; 700 interrupted a")
+    == "cut_off(terminal) 2; {unstarted(2, "a")}"
 }
 
 test "a flush cuts off what's being spoken and drops what's waiting" {
   expect told("{speaking}; 350 queued b; 400 flushed; 400 queued c; 900 finished c")
-    == "cut_off(terminal) 1; dropped(terminal) 0; completed 3"
+    == "cut_off(terminal) 1; dropped(terminal) 0; completed 3; {unstarted(7, "c")}"
 }
 
 test "an interruption of one announcement leaves the rest of the queue" {
   expect told(
     "{speaking}; 310 queued b; 320 queued c; 400 interrupted b; 900 finished a; 1800 finished c"
-  ) == "completed 3; dropped(terminal) 0; completed 3"
+  ) == "completed 3; dropped(terminal) 0; completed 3; {unstarted(8, "c")}"
 }
 
 test "words that are reported after the interruption weren't heard" {

@@ -61,6 +61,14 @@ spec fn is_speech(action: Action) -> Bool { action is :started(_) | :word(_) | :
 spec fn queues(action: Action, id: Str) -> Bool { action is :queued(script) and script.id == id }
 spec fn starts(action: Action, id: Str) -> Bool { action is :started(subject) and subject.id == id }
 
+spec fn spoken_id(action: Action) -> Text? {
+  match action {
+    :word(end) => end.id
+    :finished(subject) => subject.id
+    else => none
+  }
+}
+
 // The entries before `end` start this id, and don't queue it again afterward.
 spec fn is_started(entries: [Entry], end: Int, id: Str) -> Bool {
   any start, entry in entries {
@@ -73,14 +81,15 @@ spec fn is_started(entries: [Entry], end: Int, id: Str) -> Bool {
 // Each word and finish before `end` is of an announcement that had been started.
 spec fn has_every_start(entries: [Entry], end: Int) -> Bool {
   every position, entry in entries {
-    if position < end {
-      match entry.action {
-        :word(word) => is_started(entries, position, word.id)
-        :finished(subject) => is_started(entries, position, subject.id)
-        else => true
-      }
-    }
+    if position < end and spoken_id(entry.action) is some(id) { is_started(entries, position, id) }
   }
+}
+
+// A word of this id wouldn't be reported, since it has begun or has been reported already.
+spec fn Queue.expects_words(self, id: Str) -> Bool {
+  @by_id.get(id) is some(position)
+    and @tracked.get(position) is some(tracked)
+    and (tracked.evidence.began is not none or tracked.evidence.stop is some(:lost))
 }
 
 spec fn has_speech_at(entries: [Entry], at: Moment) -> Bool {

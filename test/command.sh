@@ -12,6 +12,7 @@ exits_with() {
 
 cat >day.jsonl <<'END'
 {"at":"2027-01-05T09:30:00.000Z","terminal":"t","event":"queued","id":"a","prompt":"total","text":"Total dos euros","important":{"amount":[2,3]}}
+{"at":"2027-01-05T09:30:00.400Z","terminal":"t","event":"started","id":"a"}
 {"at":"2027-01-05T09:30:00.400Z","terminal":"t","event":"word","id":"a","number":1}
 {"at":"2027-01-05T09:30:00.600Z","terminal":"t","event":"flushed"}
 END
@@ -34,7 +35,13 @@ cp day.jsonl torn.jsonl
 printf '{"at":"2027-01-05T09:3\377' >>torn.jsonl
 exits_with 1 --show transcripts torn.jsonl
 diff expected out
-grep -q '^heard: torn.jsonl:4: ' err
+grep -q '^heard: torn.jsonl:5: ' err
+
+# So is a word whose start is missing.
+grep -v started day.jsonl >unstarted.jsonl
+exits_with 1 --show transcripts unstarted.jsonl
+diff expected out
+grep -q '^heard: unstarted.jsonl:2: ' err
 
 exits_with 2 day.jsonl missing.jsonl
 test ! -s out
