@@ -10,7 +10,8 @@
 2. Every queued announcement is reported once, as completed, cut off, dropped or unknown, and is
    counted on exactly one of the summary's outcome lines.
 3. A vendor's skip is never blamed on the terminal, nor the terminal's interruption on the vendor,
-   whether the announcement was cut off or dropped.
+   whether the announcement was cut off or dropped. Where a start is missing, the blame can be
+   wrong, and rule 8 warns of that.
 4. When the log doesn't show how an announcement ended, its missing words count neither as heard nor
    as unspoken.
 5. Every repeat request and correction is in exactly one episode.
