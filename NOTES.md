@@ -1,9 +1,7 @@
 # Notes
 
 ## Open questions about the spec
-- **Does a word ever start something, other than an announcement that was waiting?** For now, no. So
-  a drop after a skip stays the vendor's if all that came between is a word of an id that wasn't
-  queued, of one that was dropped, or of one that goes on after a takeover.
+None.
 
 ## Rules that must always hold
 1. A word is never shown as heard unless the log says that it finished before the interruption.
@@ -19,6 +17,11 @@
 7. A line that can't be used is never passed over in silence.
 8. A log whose clock goes back, or that speaks an announcement without starting it, never gets exit
    status 0.
+9. Every loss, which is an announcement that the ranking counts, has exactly one cause and one of the
+   three recoveries, and nothing else has either. For each prompt, the causes add up to the ranking's
+   count.
+10. A loss is never called recovered unless the log shows all its important words heard in a retry.
+11. A loss is never called not recovered while the log leaves its recovery open.
 
 ## Other rules
 - Being late isn't a fifth outcome: a late announcement still ends in one of the four.
@@ -31,6 +34,8 @@
   - It came at the drop's instant, or at most `--skip-window` before.
   - Nothing started in between. A start at the press's instant is in between, and one at the drop's
     instant never is. An implied start counts, and so does the start of an id that wasn't queued.
+- A word only implies a start for an announcement that was waiting. A word of an id that wasn't
+  queued, of one that was dropped, or of one that goes on after a takeover starts nothing.
 - A word that ends at the very instant of the interruption isn't heard.
 - An announcement that's interrupted after its last word is completed. Only its first interruption
   counts.
@@ -71,4 +76,25 @@
 - The ranking leaves out announcements with no important words. Losing part of an amount is losing
   the amount, and an announcement counts once however many parts it lost. Prompts are ranked by that
   count, then by its share of their announcements, and then by name.
+- A loss's stop is the instant when it was cut off or dropped. A successor is an announcement of the
+  same terminal that's queued at a later instant, with no restart in between. A key or a restart at
+  the later queuing's instant is in between, and one at the loss's isn't, whichever was logged first.
+- A loss's cause is the first of these that applies. Ties follow the order of the merged events.
+  - `key NAME`: the last press, other than skip, that meets the three conditions for a skip's drop,
+    using the stop and `--cause-window`. This goes for cuts too.
+  - `prompt NAME`: the first to begin among the other announcements that began at the stop, and the
+    successors that began at most `--cause-window` before or after it. An announcement begins once,
+    at its first start, logged or implied, unless it was already dropped.
+  - `unexplained`.
+- A retry is a successor with the same prompt and words, queued at most `--retry-window` after the
+  stop, or before it, with no key but skip or repeat between the two queuings. Its spacing and its
+  own labels don't matter.
+- A loss's recovery is the first of these that fits.
+  - `recovered`: one retry had all of the loss's important words heard, however it ended. The first
+    such retry to be queued is the one that's named.
+  - `recovery unknown`: a retry's outcome is unknown, or the terminal's last event is before the
+    window's end, with no restart or other key since the loss was queued.
+  - `not recovered`.
+- Causes, and the prompts under each, are ordered by most not recovered, then most losses, and then
+  the printed name.
 - Control characters from a log are replaced in the report.
