@@ -150,7 +150,7 @@ fn ends_wait(lines: [Line], position: Size) -> Bool {
   })
 }
 
-fn cause_of_drop(lines: [Line], queued_at: Int, dropped_at: Int) -> speech.Cause {
+fn blame_for_drop(lines: [Line], queued_at: Int, dropped_at: Int) -> speech.Blame {
   for press in lines {
     if press.event != :skip or press.at <= queued_at { continue }
     if not (0 <= dropped_at - press.at <= 500) { continue }
@@ -195,8 +195,8 @@ fn model(lines: [Line], turns: [Turn], queued: Size, id: Id) -> Told {
   stop_position = stop else return unexplained(most_words(audible, id), is_late)
   if first is none {
     if life.any(line => line.speech(id) is not none) { return unexplained(0, is_late) }
-    cause = cause_of_drop(lines, lines[queued].at, life[stop_position].at)
-    return Told { outcome: :dropped(cause), words_heard: 0, is_late }
+    blame = blame_for_drop(lines, lines[queued].at, life[stop_position].at)
+    return Told { outcome: :dropped(blame), words_heard: 0, is_late }
   }
 
   logged = life[stop_position].at
@@ -215,9 +215,9 @@ fn model(lines: [Line], turns: [Turn], queued: Size, id: Id) -> Told {
       and heard.queued == queued
   })
 
-  cause: speech.Cause = if is_skipped { :vendor } else { :terminal }
+  blame: speech.Blame = if is_skipped { :vendor } else { :terminal }
   Told {
-    outcome: if words_heard == 3 { :completed } else { :cut_off(cause) },
+    outcome: if words_heard == 3 { :completed } else { :cut_off(blame) },
     words_heard,
     is_late,
   }

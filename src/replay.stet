@@ -476,14 +476,14 @@ fn Tracked.conclude(self, timeline: Timeline, timing: Timing) -> Announcement {
   }
 
   // A cut is the vendor's exactly when one of this announcement's own skips explains it.
-  claim if result.verdict.outcome is :cut_off(cause) {
-    (cause is :vendor) == any pressed in @skips {
+  claim if result.verdict.outcome is :cut_off(blame) {
+    (blame is :vendor) == any pressed in @skips {
       result.at.moment < pressed <= result.ended and result.ended - pressed <= timing.skip_window
     }
   }
 
-  claim if result.verdict.outcome is :dropped(cause) {
-    (cause is :vendor) == timeline.is_cleared(result.queued, result.ended)
+  claim if result.verdict.outcome is :dropped(blame) {
+    (blame is :vendor) == timeline.is_cleared(result.queued, result.ended)
   }
 
   verdict = speech.judge(@evidence, Skips(@skips, timing.skip_window), timeline)

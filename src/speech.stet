@@ -16,8 +16,8 @@ pub data Evidence {
   stop: Stop? = none,
 }
 
-pub type Cause = vendor | terminal
-pub type Outcome = completed | cut_off(Cause) | dropped(Cause) | unknown
+pub type Blame = vendor | terminal
+pub type Outcome = completed | cut_off(Blame) | dropped(Blame) | unknown
 
 // Speech runs in order, so the words that were heard are always the first ones.
 pub data Verdict { outcome: Outcome, words_heard: Size }
@@ -102,17 +102,17 @@ pub fn judge(evidence: Evidence, skips: Skips, timeline: Timeline) -> Verdict {
     (result.outcome is :unknown) == (evidence.stop is not some(:interrupted(_)))
   }
 
-  claim if result.outcome is :dropped(cause) {
+  claim if result.outcome is :dropped(blame) {
     evidence.began is none
       and evidence.stop is some(:interrupted(at))
-      and (cause is :vendor) == timeline.is_cleared(evidence.queued, at)
+      and (blame is :vendor) == timeline.is_cleared(evidence.queued, at)
   }
 
   // A cut is the vendor's exactly when they pressed skip during it, just before it stopped.
-  claim if result.outcome is :cut_off(cause) {
+  claim if result.outcome is :cut_off(blame) {
     evidence.began is some(began)
       and evidence.stop is some(:interrupted(at))
-      and (cause is :vendor)
+      and (blame is :vendor)
         == any pressed in skips.times { began < pressed <= at and at - pressed <= skips.window }
   }
 
