@@ -11,9 +11,11 @@ Prompts whose important words most often went unspoken
 1. balance: unspoken in 1 of 1 announcement
   words lost: amount (1)
   how: dropped by the terminal (1)
+  afterward: not recovered (1)
 2. prize: unspoken in 1 of 3 announcements
   words lost: amount (1)
   how: cut off by the terminal (1)
+  afterward: not recovered (1)
   not counted: unknown (1)
 3. total: unspoken in 0 of 2 announcements
   not counted: skipped by the vendor (1)

@@ -49,6 +49,16 @@ pub fn Press.purpose(self) -> Purpose? { Purpose.from_name(@key) }
 
 pub fn Script.words(self) -> List<Str> { unicode.words(@text) }
 
+// Returns its number, or 0 if no word is important.
+pub fn Script.last_important_word(self) -> Size {
+  var last: Size = 0
+  for _, numbers in @important {
+    for number in numbers { last = max(last, number) }
+  }
+
+  last
+}
+
 pub data BadLine { reason: Text }
 
 pub fn parse_event(line: [u8]) -> Event {

@@ -39,6 +39,6 @@ test "a good line is reported exactly when its terminal's clock went back in its
     }
   }
 
-  findings = book.reconstruct(Timing { late_after: 2s, skip_window: 500ms })
+  findings = book.reconstruct(story.timing)
   expect findings.problems.map(problem => problem.origin) == expected
 }

@@ -26,6 +26,7 @@ data Options {
   late_after: Span = 2s,      // the longest wait in the queue that isn't late
   skip_window: Span = 500ms,  // how soon after the skip key an interruption is the vendor's
   episode_gap: Span = 20s,    // the longest pause within an episode of confusion
+  retry_window: Span = 10s,   // how soon after a loss its retry has to be queued
 }
 
 Options is cli.Cli { logs as "LOG", show as "--show" }
@@ -65,7 +66,12 @@ fn complain(message: Str) { Log.line("heard: {system.unquoted_line(message)}") }
 fn main() -> u8 {
   options = cli.read<Options>("heard") catch e { return cli.report(e) }
   book = read_logs(options.logs) catch e { return io.report(exit_unreadable, "heard: {e}") }
-  timing = Timing { late_after: options.late_after, skip_window: options.skip_window }
+  timing = Timing {
+    late_after: options.late_after,
+    skip_window: options.skip_window,
+    retry_window: options.retry_window,
+  }
+
   findings = book.reconstruct(timing)
 
   for problem in findings.problems {

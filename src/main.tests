@@ -204,6 +204,7 @@ test "what a skip clears from the queue isn't counted against the terminal" with
           1. prize: unspoken in 1 of 1 announcement
             words lost: amount (1)
             how: cut off by the terminal (1)
+            afterward: recovery unknown (1)
           2. draw: unspoken in 0 of 1 announcement
             not counted: skipped by the vendor (1)
           3. total: unspoken in 0 of 2 announcements
@@ -314,6 +315,7 @@ test "the summary and the ranking keep the two kinds of drop apart" with scenari
           1. total: unspoken in 2 of 6 announcements
             words lost: amount (2)
             how: cut off by the terminal (1), dropped by the terminal (1)
+            afterward: not recovered (2)
             not counted: skipped by the vendor (1), dropped by the vendor's skip (2), unknown (1)
 
           """,

@@ -1,5 +1,6 @@
 // Ranks the prompts by how often the terminal left their important words unspoken.
 import ./page { Page }
+import ./recovery { Recoveries }
 import ./replay { Announcement }
 import ./speech { Outcome }
 
@@ -61,6 +62,7 @@ data Tally {
   unknown: Size = 0,
   late: Size = 0,
   labels: Map<Text, Int> = Map(),  // This says how often each important part went unspoken.
+  afterward: Recoveries = Recoveries {},
 }
 
 fn Tally.unspoken(self) -> Int { @cut_off + @dropped }
@@ -83,6 +85,7 @@ fn Tally.add(edit self, announcement: Announcement) {
 
   @total += 1
   if announcement.late_wait is not none { @late += 1 }
+  if announcement.loss is some(loss) { @afterward.add(loss.recovery) }
   fate = fate_of(announcement)
   match fate {
     :heard => {}
@@ -208,6 +211,7 @@ pub fn write(edit page: Page, announcements: [read Announcement]) {
       (tally.cut_off, "cut off by the terminal"),
       (tally.dropped, "dropped by the terminal"),
     ])
+    write_counts(edit page, "afterward", tally.afterward.named())
     write_counts(edit page, "not counted", [
       (tally.skipped, "skipped by the vendor"),
       (tally.cleared, "dropped by the vendor's skip"),

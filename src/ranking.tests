@@ -25,7 +25,12 @@ test "skips and unknown endings don't raise a prompt's rank" {
   expect rows == [
     Row {
       prompt: "b",
-      tally: Tally { total: 1, dropped: 1, labels: Map.of_pairs([("amount", 1)]) },
+      tally: Tally {
+        total: 1,
+        dropped: 1,
+        labels: Map.of_pairs([("amount", 1)]),
+        afterward: Recoveries { unknown: 1 },
+      },
     },
     Row { prompt: "a", tally: Tally { total: 2, skipped: 1, unknown: 1 } },
   ]
@@ -66,6 +71,7 @@ test "each of a row's counts is printed under its own name" {
     1. a: unspoken in 3 of 21 announcements
       words lost: sum (3), unit (3), ask (1)
       how: cut off by the terminal (2), dropped by the terminal (1)
+      afterward: recovery unknown (3)
       not counted: skipped by the vendor (3), dropped by the vendor's skip (6), unknown (4)
       timing: started late (5)
 

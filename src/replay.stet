@@ -2,6 +2,7 @@
 part replay_terms
 
 import ./log { Action, Entry, Press, Problem, Script }
+import ./losses { Loss }
 import ./merge
 import ./speech { Evidence, Progress, Skips, Timeline, Verdict }
 import ./stamp { Stamp }
@@ -10,6 +11,7 @@ import ./voice { Voice }
 pub data Timing {
   late_after: Duration,  // An announcement that waits longer than this is late.
   skip_window: Duration,
+  retry_window: Duration,
 }
 
 pub data Announcement {
@@ -20,6 +22,7 @@ pub data Announcement {
   sequence: Size,  // This is the position of the event that `at` came from, so it orders ties too.
   ended: Moment,  // This is when it was cut off or dropped, or else the last that's known of it.
   late_wait: Duration?,  // This is its whole wait in the queue, if that was too long.
+  loss: Loss? = none,  // Only an announcement that the ranking counts has this.
 }
 
 // Returns the labels of the important parts that weren't heard in full.
@@ -235,7 +238,7 @@ pub fn replay(entries: [Entry], timing: Timing) -> History {
   }
 
   timeline = timeline_of(entries, queue.tracked, timing.skip_window)
-  announcements = queue.tracked.map(tracked => tracked.conclude(timeline, timing))
+  var announcements = queue.tracked.map(tracked => tracked.conclude(timeline, timing))
   prove every start in timeline.starts { has_speech_at(entries, start) }
   prove every announcement in announcements {
     if announcement.verdict.outcome is :dropped(:terminal) {
@@ -247,6 +250,7 @@ pub fn replay(entries: [Entry], timing: Timing) -> History {
     }
   }
 
+  losses.explain(edit announcements, entries, timing)
   History { announcements, keys, problems }
 }
 

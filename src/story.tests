@@ -6,6 +6,8 @@ import ./log { Action, Entry, Origin, Press, Script, Subject, WordEnd }
 import ./replay { History, Timing }
 import ./stamp { Stamp }
 
+pub const timing = Timing { late_after: 2s, skip_window: 500ms, retry_window: 10s }
+
 pub fn ms(n: Int) -> Moment { Moment.epoch() + Duration.from_ms(n) }
 
 fn number(text: Str) -> Int { text.to_int() else panic("a story has a bad number") }
@@ -38,7 +40,7 @@ pub fn history(story: Str) -> History {
     entries.push(Entry { at, action: action(words[1..].join(" ")), origin })
   }
 
-  replay.replay(entries, Timing { late_after: 2s, skip_window: 500ms })
+  replay.replay(entries, timing)
 }
 
 // A story that's written as a log names each announcement's prompt, as in "0 queued a total".

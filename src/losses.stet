@@ -1,0 +1,23 @@
+// Explains each loss, which is an announcement whose important words the terminal left unspoken.
+import ./log { Entry }
+import ./recovery { Recovery, Retries }
+import ./replay { Announcement, Timing }
+
+pub data Loss { recovery: Recovery }
+
+fn is_loss(announcement: Announcement) -> Bool {
+  announcement.verdict.outcome is :cut_off(:terminal) | :dropped(:terminal)
+    and announcement.verdict.words_heard < announcement.script.last_important_word()
+}
+
+// The announcements and the merged entries are those of one terminal.
+pub fn explain(edit announcements: [Announcement], entries: [Entry], timing: Timing) {
+  retries = Retries(announcements, entries, timing.retry_window)
+  losses = announcements.map(announcement => if is_loss(announcement) {
+    Loss { recovery: retries.recovery_of(announcement) }
+  } else {
+    none
+  })
+
+  for position, loss in take losses { announcements[position].loss = loss }
+}
