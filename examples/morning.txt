@@ -25,15 +25,19 @@ Episodes of confusion
 1. madrid-14, 2027-01-05 (UTC+01:00) at 09:30:04.000: 1 repeat request and 1 correction in 3s
   09:30:00.150 "Cupón premiado con" (prize a1, cut off by the terminal)
     not heard: "veinte euros" (important: amount)
+    cause: prompt battery; not recovered
   09:30:01.600 nothing heard (balance a2, dropped by the terminal)
     not heard: "Saldo: ciento diez euros" (important: amount)
+    cause: prompt battery; not recovered
 
 Transcript of madrid-14, 2027-01-05 (UTC+01:00)
   09:30:00.000 key scan
   09:30:00.150 "Cupón premiado con" (prize a1, cut off by the terminal)
     not heard: "veinte euros" (important: amount)
+    cause: prompt battery; not recovered
   09:30:01.600 nothing heard (balance a2, dropped by the terminal)
     not heard: "Saldo: ciento diez euros" (important: amount)
+    cause: prompt battery; not recovered
   09:30:01.650 "Batería baja" (battery a3, completed)
   09:30:04.000 key repeat
   09:30:04.100 "Batería baja" (battery a4, completed)

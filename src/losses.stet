@@ -1,9 +1,11 @@
 // Explains each loss, which is an announcement whose important words the terminal left unspoken.
+import ./cause { Cause, Culprits }
 import ./log { Entry }
 import ./recovery { Recovery, Retries }
 import ./replay { Announcement, Timing }
+import ./speech { Timeline }
 
-pub data Loss { recovery: Recovery }
+pub data Loss { cause: Cause, recovery: Recovery }
 
 fn is_loss(announcement: Announcement) -> Bool {
   announcement.verdict.outcome is :cut_off(:terminal) | :dropped(:terminal)
@@ -11,10 +13,16 @@ fn is_loss(announcement: Announcement) -> Bool {
 }
 
 // The announcements and the merged entries are those of one terminal.
-pub fn explain(edit announcements: [Announcement], entries: [Entry], timing: Timing) {
+pub fn explain(
+  edit announcements: [Announcement],
+  entries: [Entry],
+  timeline: Timeline,
+  timing: Timing,
+) {
+  culprits = Culprits(announcements, entries, timeline, timing.cause_window)
   retries = Retries(announcements, entries, timing.retry_window)
   losses = announcements.map(announcement => if is_loss(announcement) {
-    Loss { recovery: retries.recovery_of(announcement) }
+    Loss { cause: culprits.cause_of(announcement), recovery: retries.recovery_of(announcement) }
   } else {
     none
   })

@@ -21,12 +21,13 @@ type Section = summary | ranking | episodes | transcripts
 
 // Reconstructs what vendors heard from the logs of their talking terminals.
 data Options {
-  logs: List<cli.File>,       // logs in JSON Lines, or else standard input
-  show: List<Section>,        // print only this section
-  late_after: Span = 2s,      // the longest wait in the queue that isn't late
-  skip_window: Span = 500ms,  // how soon after the skip key an interruption is the vendor's
-  episode_gap: Span = 20s,    // the longest pause within an episode of confusion
-  retry_window: Span = 10s,   // how soon after a loss its retry has to be queued
+  logs: List<cli.File>,        // logs in JSON Lines, or else standard input
+  show: List<Section>,         // print only this section
+  late_after: Span = 2s,       // the longest wait in the queue that isn't late
+  skip_window: Span = 500ms,   // how soon after the skip key an interruption is the vendor's
+  episode_gap: Span = 20s,     // the longest pause within an episode of confusion
+  cause_window: Span = 500ms,  // how close to a loss a key or a prompt is taken as its cause
+  retry_window: Span = 10s,    // how soon after a loss its retry has to be queued
 }
 
 Options is cli.Cli { logs as "LOG", show as "--show" }
@@ -69,6 +70,7 @@ fn main() -> u8 {
   timing = Timing {
     late_after: options.late_after,
     skip_window: options.skip_window,
+    cause_window: options.cause_window,
     retry_window: options.retry_window,
   }
 

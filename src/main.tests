@@ -227,6 +227,7 @@ test "what a skip clears from the queue isn't counted against the terminal" with
             09:30:03.100 "Total dos euros" (total c, completed)
             09:31:00.100 "Cupón premiado con" (prize d, cut off by the terminal)
               not heard: "veinte euros" (important: amount)
+              cause: prompt battery; recovery unknown
             09:31:01.150 "Batería baja" (battery e, completed)
 
           """,
@@ -249,10 +250,12 @@ test "a skip clears only what was queued before it, and only within the window" 
             09:30:00.500 key skip
             09:30:00.600 nothing heard (total d, dropped by the terminal)
               not heard: "Total dos euros" (important: amount)
+              cause: unexplained; recovery unknown
             09:30:01.000 nothing heard (total b, dropped by the vendor's skip)
               not heard: "Total dos euros" (important: amount)
             09:30:01.001 nothing heard (total c, dropped by the terminal)
               not heard: "Total dos euros" (important: amount)
+              cause: unexplained; recovery unknown
 
           """,
       }
@@ -275,8 +278,10 @@ test "a start at the skip's instant is in between, and one at the drop's isn't" 
             09:30:00.500 key skip
             09:30:00.500 nothing heard (total b, cut off by the terminal)
               not heard: "Total dos euros" (important: amount)
+              cause: unexplained; not recovered
             09:30:00.800 nothing heard (prize c, dropped by the terminal)
               not heard: "Cupón premiado con veinte euros" (important: amount)
+              cause: unexplained; not recovered
             09:30:10.100 nothing heard (draw d, cut off by the vendor's skip)
               not heard: "Cupón diario del martes" (important: day)
             09:30:10.500 key skip
@@ -417,6 +422,7 @@ test "a word that implies a start is reported, and the outcome stands" with scen
             09:30:03.300 key skip
             09:30:03.320 "Total dos" (total a, cut off by the terminal)
               not heard: "euros" (important: amount)
+              cause: unexplained; recovery unknown
 
           """,
         stderr: "heard: day.jsonl:3: announcement a is spoken, but its start wasn't logged\n",

@@ -8,6 +8,16 @@ pub type Recovery =
   | unknown
   | not_recovered
 
+pub Recovery is Shown {
+  fn text(self) -> Text {
+    match self {
+      :recovered(retry) => "recovered by {retry}"
+      :unknown => "recovery unknown"
+      :not_recovered => "not recovered"
+    }
+  }
+}
+
 // The announcements that share a prompt and words, in the order in which they were queued.
 type Attempts { all: List<read Announcement>, words_heard: Peaks, unknowns: Peaks }
 

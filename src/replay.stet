@@ -11,6 +11,7 @@ import ./voice { Voice }
 pub data Timing {
   late_after: Duration,  // An announcement that waits longer than this is late.
   skip_window: Duration,
+  cause_window: Duration,
   retry_window: Duration,
 }
 
@@ -18,6 +19,7 @@ pub data Announcement {
   script: Script,
   verdict: Verdict,
   queued: Moment,
+  has_begun: Bool,
   at: Stamp,  // This is when it began, or else when it was dropped, or else when it was queued.
   sequence: Size,  // This is the position of the event that `at` came from, so it orders ties too.
   ended: Moment,  // This is when it was cut off or dropped, or else the last that's known of it.
@@ -250,7 +252,7 @@ pub fn replay(entries: [Entry], timing: Timing) -> History {
     }
   }
 
-  losses.explain(edit announcements, entries, timing)
+  losses.explain(edit announcements, entries, timeline, timing)
   History { announcements, keys, problems }
 }
 
@@ -501,6 +503,7 @@ fn Tracked.conclude(self, timeline: Timeline, timing: Timing) -> Announcement {
     script: @script,
     verdict,
     queued: @evidence.queued,
+    has_begun: @evidence.began is not none,
     at: @at,
     sequence: @sequence,
     ended,

@@ -64,9 +64,14 @@ pub fn Timeline.is_cleared(self, queued: Moment, dropped: Moment) -> Bool {
       and not any start in @starts { pressed <= start < dropped }
   }
 
-  earlier = @starts.partition_point(start => start < dropped)
-  since = if @starts.get(earlier - 1) is some(start) { max(queued, start) } else { queued }
-  @skips.explain(since, dropped)
+  @skips.explain(@undisturbed_since(queued, dropped), dropped)
+}
+
+// Returns the last start before the stop, or the queuing if that's later. Only a press that came
+// after this can have stopped the announcement.
+pub fn Timeline.undisturbed_since(self, queued: Moment, stop: Moment) -> Moment {
+  earlier = @starts.partition_point(start => start < stop)
+  if @starts.get(earlier - 1) is some(start) { max(queued, start) } else { queued }
 }
 
 // A speech engine may go on reporting words after its sound has stopped, so the times decide.

@@ -6,7 +6,12 @@ import ./log { Action, Entry, Origin, Press, Script, Subject, WordEnd }
 import ./replay { History, Timing }
 import ./stamp { Stamp }
 
-pub const timing = Timing { late_after: 2s, skip_window: 500ms, retry_window: 10s }
+pub const timing = Timing {
+  late_after: 2s,
+  skip_window: 500ms,
+  cause_window: 500ms,
+  retry_window: 10s,
+}
 
 pub fn ms(n: Int) -> Moment { Moment.epoch() + Duration.from_ms(n) }
 

@@ -72,6 +72,7 @@ pub fn write_announcement(edit page: Page, announcement: Announcement) {
   labels = announcement.missed_labels()
   if not labels.is_empty() { rest.add(" (important: {labels.join(", ")})") }
   page.line("    {rest}")
+  if announcement.loss is some(loss) { page.line("    cause: {loss.cause}; {loss.recovery}") }
 }
 
 fn quoted(words: [Str]) -> Text { "\"{words.join(" ")}\"" }

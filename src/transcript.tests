@@ -25,6 +25,7 @@ test "the words are split where the hearing stopped" {
   expect printed("0 queued a; 10 started a; 600 word a {heard}; 700 flushed; 700 finished a") == """
       00:00:00.010 "{words[..heard].join(" ")}" (a a, cut off by the terminal)
         not heard: "{words[heard..].join(" ")}" (important: amount)
+        cause: unexplained; recovery unknown
 
     """
 }

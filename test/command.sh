@@ -21,6 +21,7 @@ cat >expected <<'END'
 Transcript of t, 2027-01-05 (UTC+00:00)
   09:30:00.400 "Total" (total a, cut off by the terminal)
     not heard: "dos euros" (important: amount)
+    cause: unexplained; recovery unknown
 END
 
 exits_with 0 --show transcripts day.jsonl
