@@ -21,6 +21,11 @@ Prompts whose important words most often went unspoken
   not counted: skipped by the vendor (1)
   timing: started late (1)
 
+Causes of the losses
+1. prompt battery: 2 losses, 2 not recovered
+  balance: not recovered (1)
+  prize: not recovered (1)
+
 Episodes of confusion
 1. madrid-14, 2027-01-05 (UTC+01:00) at 09:30:04.000: 1 repeat request and 1 correction in 3s
   09:30:00.150 "Cupón premiado con" (prize a1, cut off by the terminal)

@@ -2,6 +2,7 @@
 import cli
 import io
 import system
+import ./causes
 import ./episodes
 import ./log { Origin }
 import ./logbook { Findings, Logbook }
@@ -17,7 +18,7 @@ const exit_output_lost: u8 = 3
 
 type Span = Duration where it >= 0s, "can't be negative"
 
-type Section = summary | ranking | episodes | transcripts
+type Section = summary | ranking | causes | episodes | transcripts
 
 // Reconstructs what vendors heard from the logs of their talking terminals.
 data Options {
@@ -54,6 +55,7 @@ fn report(findings: Findings, options: Options) -> Page {
     match section {
       :summary => summary.write(edit output, findings)
       :ranking => ranking.write(edit output, findings.announcements())
+      :causes => causes.write(edit output, findings.announcements())
       :episodes => episodes.write(edit output, findings.terminals, options.episode_gap)
       :transcripts => for terminal in findings.terminals { transcript.write(edit output, terminal) }
     }

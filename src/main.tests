@@ -159,6 +159,9 @@ test "an empty log gives an empty report" with scenarios {
         Prompts whose important words most often went unspoken
         No announcement has important words.
 
+        Causes of the losses
+        None.
+
         Episodes of confusion
         None.
 
@@ -209,6 +212,10 @@ test "what a skip clears from the queue isn't counted against the terminal" with
             not counted: skipped by the vendor (1)
           3. total: unspoken in 0 of 2 announcements
             not counted: dropped by the vendor's skip (1)
+
+          Causes of the losses
+          1. prompt battery: 1 loss, 0 not recovered
+            prize: recovery unknown (1)
 
           Episodes of confusion
           1. madrid-14, 2027-01-05 (UTC+01:00) at 09:30:03.000: 1 repeat request and 0 corrections

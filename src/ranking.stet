@@ -206,28 +206,17 @@ pub fn write(edit page: Page, announcements: [read Announcement]) {
     page.line("{position + 1}. {row.prompt}: unspoken in {share}")
 
     labels = tally.labels.entry_list().sorted_by(entry => (-entry.value, entry.key[..]))
-    write_counts(edit page, "words lost", labels.map(entry => (entry.value, entry.key)))
-    write_counts(edit page, "how", [
+    page.counts("words lost", labels.map(entry => (entry.value, entry.key)))
+    page.counts("how", [
       (tally.cut_off, "cut off by the terminal"),
       (tally.dropped, "dropped by the terminal"),
     ])
-    write_counts(edit page, "afterward", tally.afterward.named())
-    write_counts(edit page, "not counted", [
+    page.counts("afterward", tally.afterward.named())
+    page.counts("not counted", [
       (tally.skipped, "skipped by the vendor"),
       (tally.cleared, "dropped by the vendor's skip"),
       (tally.unknown, "unknown"),
     ])
-    write_counts(edit page, "timing", [(tally.late, "started late")])
+    page.counts("timing", [(tally.late, "started late")])
   }
-}
-
-// Leaves out the counts that are zero, and the line if they all are.
-fn write_counts(edit page: Page, title: Str, counts: [(Int, Text)]) {
-  parts = counts.filter_map(((count, what)) => if count > 0 {
-    "{what} ({count.with_commas()})"
-  } else {
-    none
-  })
-
-  if not parts.is_empty() { page.line("  {title}: {parts.join(", ")}") }
 }

@@ -98,6 +98,8 @@ fn Retries.is_in_time(self, attempt: Announcement, loss: Announcement, next_sale
 // Counts losses by their recovery.
 pub data Recoveries { not_recovered: Size = 0, recovered: Size = 0, unknown: Size = 0 }
 
+pub fn Recoveries.total(self) -> Int { @not_recovered + @recovered + @unknown }
+
 pub fn Recoveries.add(edit self, recovery: Recovery) {
   match recovery {
     :not_recovered => @not_recovered += 1

@@ -1,0 +1,47 @@
+// Ranks the causes of the losses, by how many of them the vendor never recovered.
+import ./cause { Cause }
+import ./page { Page, printable }
+import ./recovery { Recoveries }
+import ./replay { Announcement }
+
+// One prompt's losses to one cause.
+data Victim { prompt: Text, losses: Recoveries }
+
+data Row { cause: Cause, victims: List<Victim> }
+
+fn Row.total(self) -> Int { @victims.sum(victim => victim.losses.total()) }
+fn Row.not_recovered(self) -> Int { @victims.sum(victim => Int(victim.losses.not_recovered)) }
+
+fn row_of(cause: Cause, by_prompt: Map<Text, Recoveries>) -> Row {
+  var victims = by_prompt.map((prompt, losses) => Victim { prompt, losses })
+  victims.sort_by(victim => {
+    (-victim.losses.not_recovered, -victim.losses.total(), printable(victim.prompt))
+  })
+
+  Row { cause, victims }
+}
+
+fn rank(announcements: [read Announcement]) -> List<Row> {
+  var by_cause = Map<Cause, Map<Text, Recoveries>>()
+  for announcement in announcements {
+    loss = announcement.loss else continue
+    edit by_prompt = by_cause.get_or_insert(loss.cause, Map())
+    by_prompt.get_or_insert(announcement.script.prompt, Recoveries {}).add(loss.recovery)
+  }
+
+  var rows = by_cause.map((cause, by_prompt) => row_of(cause, by_prompt))
+  rows.sort_by(row => (-row.not_recovered(), -row.total(), printable("{row.cause}")))
+  rows
+}
+
+pub fn write(edit page: Page, announcements: [read Announcement]) {
+  page.heading("Causes of the losses")
+  rows = rank(announcements)
+  if rows.is_empty() { page.line("None.") }
+  for position, row in rows {
+    losses = row.total().with_noun("loss", "losses")
+    not_recovered = row.not_recovered().with_commas()
+    page.line("{position + 1}. {row.cause}: {losses}, {not_recovered} not recovered")
+    for victim in row.victims { page.counts(victim.prompt, victim.losses.named()) }
+  }
+}
