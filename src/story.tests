@@ -53,6 +53,7 @@ table script_fields(prompt: Str) -> Str {
   "draw"    => `"text":"Cupón diario del martes","important":{"day":[4]}`
   "total"   => `"text":"Total dos euros","important":{"amount":[2,3]}`
   "prize"   => `"text":"Cupón premiado con veinte euros","important":{"amount":[4,5]}`
+  "change"  => `"text":"Seis euros de cambio","important":{"amount":[1,2]}`
   "battery" => `"text":"Batería baja"`
   else      => panic("a story has a bad prompt")
 }
