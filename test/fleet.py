@@ -160,5 +160,10 @@ assert [(prompt, number(lost), number(total)) for prompt, lost, total in ranked]
     (prompt, lost, totals[prompt]) for prompt, lost in losses.most_common()
 ]
 
+explained = collections.Counter()
+for prompt, counts in re.findall(r"^  (\w+): (.+)$", show("causes"), re.M):
+    explained[prompt] += sum(number(n) for n in re.findall(r"\((.+?)\)", counts))
+assert explained == losses
+
 assert len(re.findall(r"^\d+\. ", show("episodes"), re.M)) == episodes
 print(f"{len(events):,} events, {len(truth):,} announcements and {episodes:,} episodes agree")
