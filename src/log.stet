@@ -51,6 +51,14 @@ pub fn Script.words(self) -> List<Str> { unicode.words(@text) }
 
 // Returns its number, or 0 if no word is important.
 pub fn Script.last_important_word(self) -> Size {
+  claim every _, numbers in @important {
+    every number in numbers { number <= result }
+  }
+
+  claim result == 0 or any _, numbers in @important {
+    any number in numbers { number == result }
+  }
+
   var last: Size = 0
   for _, numbers in @important {
     for number in numbers { last = max(last, number) }
@@ -82,5 +90,11 @@ pub data Origin { file: Size, line: Int }
 
 // An event, once it's filed under its terminal.
 pub data Entry { at: Stamp, action: Action, origin: Origin }
+
+pub spec fn in_order(entries: [Entry]) -> Bool {
+  every j in 0..entries.size {
+    every i in 0..j { entries[i].at.moment <= entries[j].at.moment }
+  }
+}
 
 pub data Problem { origin: Origin, reason: Text }

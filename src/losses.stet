@@ -1,6 +1,7 @@
 // Explains each loss, which is an announcement whose important words the terminal left unspoken.
 import ./cause { Cause, Culprits }
 import ./log { Entry }
+import ./ranking
 import ./recovery { Recovery, Retries }
 import ./replay { Announcement, Timing }
 import ./speech { Timeline }
@@ -8,6 +9,8 @@ import ./speech { Timeline }
 pub data Loss { cause: Cause, recovery: Recovery }
 
 fn is_loss(announcement: Announcement) -> Bool {
+  claim result == ranking.is_terminals_loss(announcement)
+
   announcement.verdict.outcome is :cut_off(:terminal) | :dropped(:terminal)
     and announcement.verdict.words_heard < announcement.script.last_important_word()
 }
@@ -19,6 +22,20 @@ pub fn explain(
   timeline: Timeline,
   timing: Timing,
 ) {
+  proved require recovery.in_queue_order(announcements) and log.in_order(entries)
+
+  // Nothing else about an announcement changes.
+  claim every position, one in announcements {
+    identical(one, Announcement { ..old announcements[position], loss: one.loss })
+  }
+
+  claim every one in announcements { (one.loss is not none) == ranking.is_terminals_loss(one) }
+  claim every one in announcements {
+    if one.loss is some(loss) {
+      loss.recovery.fits(one, announcements, entries, timing.retry_window)
+    }
+  }
+
   culprits = Culprits(announcements, entries, timeline, timing.cause_window)
   retries = Retries(announcements, entries, timing.retry_window)
   losses = announcements.map(announcement => if is_loss(announcement) {

@@ -25,7 +25,7 @@ spec fn loses_label(announcement: Announcement, label: Str) -> Bool {
     and misses(announcement, label)
 }
 
-spec fn is_terminals_loss(announcement: Announcement) -> Bool {
+pub spec fn is_terminals_loss(announcement: Announcement) -> Bool {
   announcement.verdict.outcome is :cut_off(:terminal) | :dropped(:terminal)
     and any _, numbers in announcement.script.important {
       any number in numbers { number > announcement.verdict.words_heard }

@@ -18,10 +18,84 @@ pub Recovery is Shown {
   }
 }
 
+spec fn ends_sale(entry: Entry, loss: Announcement) -> Bool {
+  entry.at.moment > loss.queued
+    and (entry.action is :restarted
+      or (entry.action is :key(press) and press.key != "skip" and press.key != "repeat"))
+}
+
+spec fn is_retry(
+  other: Announcement,
+  loss: Announcement,
+  entries: [Entry],
+  window: Duration,
+) -> Bool {
+  other.script.prompt == loss.script.prompt
+    and other.script.words() == loss.script.words()
+    and other.queued > loss.queued
+    and other.queued - loss.ended <= window
+    and every entry in entries {
+      if ends_sale(entry, loss) { entry.at.moment > other.queued }
+    }
+}
+
+spec fn makes_up_for(retry: Announcement, loss: Announcement) -> Bool {
+  every _, numbers in loss.script.important {
+    every number in numbers { number <= retry.verdict.words_heard }
+  }
+}
+
+// The log ends before the window does, and nothing rules out a further retry.
+spec fn ends_early(entries: [Entry], loss: Announcement, window: Duration) -> Bool {
+  every entry in entries {
+    entry.at.moment - loss.ended < window and not ends_sale(entry, loss)
+  }
+}
+
+// This is the first of the three recoveries that fits the loss.
+pub spec fn Recovery.fits(
+  self,
+  loss: Announcement,
+  all: [Announcement],
+  entries: [Entry],
+  window: Duration,
+) -> Bool {
+  if self is :recovered(id) {
+    return any retry in all {
+      is_retry(retry, loss, entries, window) and makes_up_for(retry, loss) and retry.script.id == id
+    }
+  }
+
+  is_open = ends_early(entries, loss, window) or any retry in all {
+    is_retry(retry, loss, entries, window) and retry.verdict.outcome is :unknown
+  }
+
+  (self is :unknown) == is_open and every retry in all {
+    if is_retry(retry, loss, entries, window) { not makes_up_for(retry, loss) }
+  }
+}
+
+pub spec fn in_queue_order(all: [Announcement]) -> Bool {
+  every j in 0..all.size {
+    every i in 0..j { all[i].queued <= all[j].queued }
+  }
+}
+
 // The announcements that share a prompt and words, in the order in which they were queued.
 type Attempts { all: List<read Announcement>, words_heard: Peaks, unknowns: Peaks }
+  claim every j in 0..@all.size {
+    every i in 0..j { @all[i].queued <= @all[j].queued }
+  }
+  claim @words_heard.values == @all.map(attempt => Int(attempt.verdict.words_heard))
+  claim @unknowns.values == @all.map(attempt => Int(attempt.verdict.outcome is :unknown))
 
 fn Attempts.new(take all: List<read Announcement>) -> Attempts {
+  proved require every j in 0..all.size {
+    every i in 0..j { all[i].queued <= all[j].queued }
+  }
+
+  claim identical(result.all, old all)
+
   words_heard = Peaks(all.map(attempt => Int(attempt.verdict.words_heard)))
   unknowns = Peaks(all.map(attempt => Int(attempt.verdict.outcome is :unknown)))
   Attempts { all, words_heard, unknowns }
@@ -33,52 +107,146 @@ fn Attempts.position_after(self, queued: Moment) -> Size {
 
 // Returns the first that's queued after this instant and was heard as far as this word.
 fn Attempts.next_heard(self, queued: Moment, word: Size) -> read Announcement? {
+  claim if result is some(found) {
+    found.queued > queued
+      and found.verdict.words_heard >= word
+      and any attempt in @all { identical(attempt, found) }
+  }
+
+  claim every attempt in @all {
+    if attempt.queued > queued and attempt.verdict.words_heard >= word {
+      result is some(found) and found.queued <= attempt.queued
+    }
+  }
+
   @all[try @words_heard.first_above(word - 1, @position_after(queued))]
 }
 
 fn Attempts.next_unknown(self, queued: Moment) -> read Announcement? {
+  claim if result is some(found) {
+    found.queued > queued
+      and found.verdict.outcome is :unknown
+      and any attempt in @all { identical(attempt, found) }
+  }
+
+  claim every attempt in @all {
+    if attempt.queued > queued and attempt.verdict.outcome is :unknown {
+      result is some(found) and found.queued <= attempt.queued
+    }
+  }
+
   @all[try @unknowns.first_above(0, @position_after(queued))]
 }
 
-data Wording { prompt: Text, words: List<Text> }
+data Wording { prompt: Str, words: List<Str> }
+
+spec fn has_wording(script: Script, wording: Wording) -> Bool {
+  script.prompt == wording.prompt and script.words() == wording.words
+}
 
 fn wording_of(script: Script) -> Wording {
-  Wording { prompt: script.prompt, words: script.words().map(word => copy word) }
+  Wording { prompt: script.prompt, words: script.words() }
 }
 
 // One terminal's announcements, arranged so that a loss's retries are quick to find.
 pub type Retries {
+  pub readonly announcements: [Announcement],
+  pub readonly entries: [Entry],
+  pub readonly window: Duration,
   by_wording: Map<Wording, Attempts>,
   new_sales: List<Moment>,  // A new sale may have begun at each of these times.
-  log_end: Moment?,
-  window: Duration,
 }
+  claim log.in_order(@entries)
+  claim every one in @announcements {
+    any wording, attempts in @by_wording {
+      has_wording(one.script, wording) and any attempt in attempts.all { identical(attempt, one) }
+    }
+  }
+  claim every wording, attempts in @by_wording {
+    every attempt in attempts.all {
+      has_wording(attempt.script, wording) and any one in @announcements { identical(attempt, one) }
+    }
+  }
+  claim @new_sales.is_sorted()
+  claim every sale in @new_sales {
+    any entry in @entries { may_begin_sale(entry.action) and entry.at.moment == sale }
+  }
+  claim every entry in @entries {
+    if may_begin_sale(entry.action) { @new_sales.has(entry.at.moment) }
+  }
 
 fn may_begin_sale(action: Action) -> Bool {
   action is :restarted or (action is :key(press) and press.purpose() is not some(:skip | :repeat))
 }
 
 pub fn Retries.new(announcements: [Announcement], entries: [Entry], window: Duration) -> Retries {
+  proved require in_queue_order(announcements) and log.in_order(entries)
+  claim identical(result.announcements, announcements) and identical(result.entries, entries)
+  claim result.window == window
+
   var groups = Map<Wording, List<read Announcement>>()
-  for announcement in announcements {
+  for done, announcement in announcements {
+    invariant every _, group in groups {
+      every j in 0..group.size {
+        every i in 0..j { group[i].queued <= group[j].queued }
+      }
+    }
+
+    invariant every wording, group in groups {
+      every one in group {
+        has_wording(one.script, wording)
+          and any earlier in announcements[..done] { identical(one, earlier) }
+      }
+    }
+
+    invariant every earlier in announcements[..done] {
+      any wording, group in groups {
+        has_wording(earlier.script, wording) and any one in group { identical(one, earlier) }
+      }
+    }
+
     groups.get_or_insert(wording_of(announcement.script), []).push(announcement)
   }
 
-  var by_wording = Map<Wording, Attempts>()
-  for wording, group in take groups { by_wording[wording] = Attempts(group) }
-
+  by_wording = Map.of_pairs(groups.map((wording, group) => (wording, Attempts(group))))
   new_sales =
     entries.filter_map(entry => if may_begin_sale(entry.action) { entry.at.moment } else { none })
-  Retries { by_wording, new_sales, log_end: entries.last()?.at.moment, window }
+  Retries { announcements, entries, window, by_wording, new_sales }
 }
 
 pub fn Retries.recovery_of(self, loss: Announcement) -> Recovery {
+  claim result.fits(loss, @announcements, @entries, @window)
+
   attempts = @by_wording.get(wording_of(loss.script)) else panic("every announcement is grouped")
   next_sale = @new_sales.get(@new_sales.partition_point(sale => sale <= loss.queued))
+  prove if next_sale is some(sale) {
+    any entry in @entries { ends_sale(entry, loss) and entry.at.moment == sale }
+  }
+
+  prove every entry in @entries {
+    if ends_sale(entry, loss) { next_sale is some(sale) and sale <= entry.at.moment }
+  }
+
+  prove every attempt in attempts.all {
+    attempt.script.prompt == loss.script.prompt and attempt.script.words() == loss.script.words()
+  }
+
+  prove every attempt in attempts.all {
+    is_retry(attempt, loss, @entries, @window)
+      == (attempt.queued > loss.queued and @is_in_time(attempt, loss, next_sale))
+  }
+
+  prove every one in @announcements {
+    if is_retry(one, loss, @entries, @window) {
+      any attempt in attempts.all { identical(attempt, one) }
+    }
+  }
 
   // If the first attempt of a kind comes too late to be a retry, so do the rest.
   if attempts.next_heard(loss.queued, loss.script.last_important_word()) is some(attempt)
       and @is_in_time(attempt, loss, next_sale) {
+    prove makes_up_for(attempt, loss)
+    prove is_retry(attempt, loss, @entries, @window)
     return :recovered(attempt.script.id)
   }
 
@@ -86,8 +254,8 @@ pub fn Retries.recovery_of(self, loss: Announcement) -> Recovery {
     return :unknown
   }
 
-  ends_early = @log_end is some(end) and end - loss.ended < @window
-  if ends_early and next_sale is none { :unknown } else { :not_recovered }
+  has_expired = @entries.last() is some(last) and last.at.moment - loss.ended >= @window
+  if has_expired or next_sale is not none { :not_recovered } else { :unknown }
 }
 
 fn Retries.is_in_time(self, attempt: Announcement, loss: Announcement, next_sale: Moment?) -> Bool {

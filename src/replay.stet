@@ -4,6 +4,7 @@ part replay_terms
 import ./log { Action, Entry, Press, Problem, Script }
 import ./losses { Loss }
 import ./merge
+import ./ranking
 import ./speech { Evidence, Progress, Skips, Timeline, Verdict }
 import ./stamp { Stamp }
 import ./voice { Voice }
@@ -192,6 +193,19 @@ pub fn replay(entries: [Entry], timing: Timing) -> History {
   // No announcement is spoken without a start, unless there's a problem to show for it.
   claim if result.problems.is_empty() { has_every_start(entries, entries.size) }
 
+  // Exactly the announcements that the ranking counts have a cause and a recovery.
+  claim every announcement in result.announcements {
+    (announcement.loss is not none) == ranking.is_terminals_loss(announcement)
+  }
+
+  // A loss is only recovered if a retry was heard, and only not recovered once the log rules it
+  // out.
+  claim every announcement in result.announcements {
+    if announcement.loss is some(loss) {
+      loss.recovery.fits(announcement, result.announcements, entries, timing.retry_window)
+    }
+  }
+
   var queue = Queue {}, keys = List<KeyPress>(), problems = List<Problem>()
   for done, entry in entries {
     invariant queue.ids() == queued_ids(entries[..done])
@@ -205,6 +219,16 @@ pub fn replay(entries: [Entry], timing: Timing) -> History {
       every press: Press {
         times_pressed(keys, at, press) == merge.times(entries[..done], at, :key(press))
       }
+    }
+
+    invariant every j in 0..queue.tracked.size {
+      every i in 0..j {
+        queue.tracked[i].evidence.queued <= queue.tracked[j].evidence.queued
+      }
+    }
+
+    invariant every tracked in queue.tracked {
+      every later in entries[done..] { tracked.evidence.queued <= later.at.moment }
     }
 
     invariant in_order(keys)
@@ -313,7 +337,9 @@ fn Queue.apply(edit self, action: Action, at: Stamp) {
 
   // An event adds no word or interruption but its own, and only to an announcement that it's about.
   claim every position, earlier in old @tracked { @tracked[position].follows(earlier, action, at) }
-  claim every fresh in @tracked[old @tracked.size..] { fresh.is_backed_by([]) }
+  claim every fresh in @tracked[old @tracked.size..] {
+    fresh.is_backed_by([]) and fresh.evidence.queued == at.moment
+  }
 
   // Unless there's a conflict, a word is only accepted between its id's start and its next queuing.
   claim if succeeds and spoken_id(action) is some(id) { (old self).expects_words(id) }

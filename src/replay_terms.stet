@@ -120,6 +120,7 @@ spec fn Tracked.is_backed_by(self, entries: [Entry]) -> Bool {
 // Any start, word, takeover or interruption that it has gained since `earlier` is this event's.
 spec fn Tracked.follows(self, earlier: Tracked, action: Action, at: Stamp) -> Bool {
   identical(@script, earlier.script)
+    and @evidence.queued == earlier.evidence.queued
     and (every step in @evidence.progress {
       earlier.evidence.progress.has(step)
         or (step.at == at.moment and reports_word(action, @script, step.words))
