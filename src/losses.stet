@@ -8,6 +8,11 @@ import ./speech { Timeline }
 
 pub data Loss { cause: Cause, recovery: Recovery }
 
+// It has a cause and a recovery exactly when the ranking counts it.
+pub spec fn agrees_with_ranking(announcement: Announcement) -> Bool {
+  (announcement.loss is not none) == ranking.is_terminals_loss(announcement)
+}
+
 fn is_loss(announcement: Announcement) -> Bool {
   claim result == ranking.is_terminals_loss(announcement)
 
@@ -29,7 +34,7 @@ pub fn explain(
     identical(one, Announcement { ..old announcements[position], loss: one.loss })
   }
 
-  claim every one in announcements { (one.loss is not none) == ranking.is_terminals_loss(one) }
+  claim every one in announcements { agrees_with_ranking(one) }
   claim every one in announcements {
     if one.loss is some(loss) {
       loss.recovery.fits(one, announcements, entries, timing.retry_window)

@@ -110,7 +110,7 @@ fn Tally.add(edit self, announcement: Announcement) {
 
 data Row { prompt: Text, tally: Tally }
 
-spec fn losses(announcements: [read Announcement], prompt: Str) -> Int {
+pub spec fn losses(announcements: [read Announcement], prompt: Str) -> Int {
   announcements.count(each_one => each_one.script.prompt == prompt and is_terminals_loss(each_one))
 }
 

@@ -4,7 +4,6 @@ part replay_terms
 import ./log { Action, Entry, Press, Problem, Script }
 import ./losses { Loss }
 import ./merge
-import ./ranking
 import ./speech { Evidence, Progress, Skips, Timeline, Verdict }
 import ./stamp { Stamp }
 import ./voice { Voice }
@@ -54,6 +53,7 @@ pub type History {
   pub readonly problems: List<Problem>,
 }
   claim in_order(@keys)
+  claim every announcement in @announcements { losses.agrees_with_ranking(announcement) }
 
 // An announcement whose events are still being gathered.
 type Tracked {
@@ -192,11 +192,6 @@ pub fn replay(entries: [Entry], timing: Timing) -> History {
 
   // No announcement is spoken without a start, unless there's a problem to show for it.
   claim if result.problems.is_empty() { has_every_start(entries, entries.size) }
-
-  // Exactly the announcements that the ranking counts have a cause and a recovery.
-  claim every announcement in result.announcements {
-    (announcement.loss is not none) == ranking.is_terminals_loss(announcement)
-  }
 
   // A loss is only recovered if a retry was heard, and only not recovered once the log rules it
   // out.
