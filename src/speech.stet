@@ -70,6 +70,11 @@ pub fn Timeline.is_cleared(self, queued: Moment, dropped: Moment) -> Bool {
 // Returns the last start before the stop, or the queuing if that's later. Only a press that came
 // after this can have stopped the announcement.
 pub fn Timeline.undisturbed_since(self, queued: Moment, stop: Moment) -> Moment {
+  claim every pressed: Moment {
+    (result < pressed)
+      == (queued < pressed and not any start in @starts { pressed <= start < stop })
+  }
+
   earlier = @starts.partition_point(start => start < stop)
   if @starts.get(earlier - 1) is some(start) { max(queued, start) } else { queued }
 }
