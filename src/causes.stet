@@ -54,6 +54,13 @@ fn rank(announcements: [read Announcement]) -> List<Row> {
   }
 
   var rows = by_cause.map((cause, by_prompt) => row_of(cause, by_prompt))
+
+  // Making the rows keeps each prompt's sum, and so does sorting them.
+  prove every prompt: Text {
+    rows.sum(row => row.losses_of(prompt))
+      == by_cause.values().sum(counts => tallied(counts, prompt))
+  }
+
   rows.sort_by(row => (-row.not_recovered(), -row.total(), printable("{row.cause}")))
   rows
 }

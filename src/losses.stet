@@ -49,5 +49,13 @@ pub fn explain(
     none
   })
 
+  // Each recovery fits the announcements as they were, and storing it changes nothing that it rests
+  // on.
+  prove every position, found in losses {
+    if found is some(loss) {
+      loss.recovery.fits(announcements[position], announcements, entries, timing.retry_window)
+    }
+  }
+
   for position, loss in take losses { announcements[position].loss = loss }
 }
