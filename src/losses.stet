@@ -49,13 +49,31 @@ pub fn explain(
     none
   })
 
-  // Each recovery fits the announcements as they were, and storing it changes nothing that it rests
-  // on.
-  prove every position, found in losses {
-    if found is some(loss) {
-      loss.recovery.fits(announcements[position], announcements, entries, timing.retry_window)
+  spec before = announcements
+  for position, loss in take losses { announcements[position].loss = loss }
+
+  // Storing the answers changes nothing that they rest on.
+  prove every position, one in announcements {
+    if one.loss is some(loss) {
+      loss.recovery.fits(one, announcements, entries, timing.retry_window)
+    }
+  } by {
+    still_fits(before, announcements, position, entries, timing.retry_window)
+  }
+}
+
+proof fn still_fits(
+  before: [Announcement],
+  after: [Announcement],
+  position: Int,
+  entries: [Entry],
+  window: Duration,
+) {
+  require 0 <= position < after.size and after.size == before.size
+  require every i, one in after { identical(one, Announcement { ..before[i], loss: one.loss }) }
+  claim every found: Recovery {
+    if found.fits(before[position], before, entries, window) {
+      found.fits(after[position], after, entries, window)
     }
   }
-
-  for position, loss in take losses { announcements[position].loss = loss }
 }

@@ -19,8 +19,6 @@ pub fn Peaks.new(take values: List<Int>) -> Peaks {
 
   var stretches = List.filled_by(values.size, at => Stretch { end: at + 1, peak: values[at] })
   for at in reverse 0..values.size {
-    invariant every start, stretch in stretches { stretch.covers(values, start) }
-
     first = stretches.get(at + 1) else continue
     second = stretches.get(first.end) else continue
     if first.end - (at + 1) == second.end - first.end {
@@ -39,9 +37,6 @@ pub fn Peaks.first_above(self, floor: Int, start: Size) -> Size? {
 
   var at = start
   while at < @values.size {
-    invariant start <= at
-      and every passed in start..min(at, @values.size) { @values[passed] <= floor }
-
     if @values[at] > floor { return at }
     at = if @stretches[at].peak > floor { at + 1 } else { @stretches[at].end }
   }

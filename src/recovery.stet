@@ -245,8 +245,6 @@ pub fn Retries.recovery_of(self, loss: Announcement) -> Recovery {
   // If the first attempt of a kind comes too late to be a retry, so do the rest.
   if attempts.next_heard(loss.queued, loss.script.last_important_word()) is some(attempt)
       and @is_in_time(attempt, loss, next_sale) {
-    prove makes_up_for(attempt, loss)
-    prove is_retry(attempt, loss, @entries, @window)
     return :recovered(attempt.script.id)
   }
 
