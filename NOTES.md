@@ -1,7 +1,9 @@
 # Notes
 
 ## Open questions about the spec
-None.
+- **Does a damaged log leave a recovery open?** For now, no. A loss can be called not recovered
+  though its window has a line that can't be read, or speech of an id that wasn't queued, which may
+  have been a retry. Either is reported, and gives exit status 1.
 
 ## Rules that must always hold
 1. A word is never shown as heard unless the log says that it finished before the interruption.
