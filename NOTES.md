@@ -1,9 +1,9 @@
 # Notes
 
 ## Open questions about the spec
-- **Does a damaged log leave a recovery open?** For now, no. A loss can be called not recovered
-  though its window has a line that can't be read, or speech of an id that wasn't queued, which may
-  have been a retry. Either is reported, and gives exit status 1.
+- **Does `--skip-key repeat` or `--skip-key correct` take those presses out of the episodes?** For
+  now, no. They're skips for outcomes, blame, causes and recoveries, but rule 5 keeps each in its
+  episode, as a repeat request or a correction.
 
 ## Rules that must always hold
 1. A word is never shown as heard unless the log says that it finished before the interruption.
@@ -24,10 +24,16 @@
    count.
 10. A loss is never called recovered unless the log shows all its important words heard in a retry.
 11. A loss is never called not recovered while the log leaves its recovery open.
+12. Outcomes, blame, causes and recoveries are what they would be if each key that `--skip-key` names
+    had been logged as `skip`.
 
 ## Other rules
+- A skip is a press of `skip`, or of a key that `--skip-key` names, on any terminal. Names are matched
+  exactly. A name that's given twice, or that the logs don't have, changes nothing, and an empty or
+  blank one is a bad option.
+- A transcript shows each key under the name that the log gave it.
 - Being late isn't a fifth outcome: a late announcement still ends in one of the four.
-- A cut is the vendor's if the skip key went down while that announcement was being spoken, and at
+- A cut is the vendor's if a skip key went down while that announcement was being spoken, and at
   most `--skip-window` before the cut. A cut that any other key causes, even repeat, is the
   terminal's.
 - A drop, by a flush or an interruption, is the vendor's if one skip press meets all of these, and
@@ -69,7 +75,8 @@
   Times are shown with the offset that the log gave them.
 - An event that's in two files counts once, even if it really happened twice in that instant. Twice
   in one file, it counts twice, even if another file has it only once. Its offset and the order of
-  its labels don't make it another event.
+  its labels don't make it another event. Presses of differently named keys are different events,
+  even if both are skips.
 - A single repeat request or correction is an episode.
 - An episode lists the announcements that were late or not completed, and were waiting or being
   spoken during it or in the gap before it. Each is listed under the first episode that fits. One
@@ -82,14 +89,14 @@
   same terminal that's queued at a later instant, with no restart in between. A key or a restart at
   the later queuing's instant is in between, and one at the loss's isn't, whichever was logged first.
 - A loss's cause is the first of these that applies. Ties follow the order of the merged events.
-  - `key NAME`: the last press, other than skip, that meets the three conditions for a skip's drop,
+  - `key NAME`: the last press, other than a skip, that meets the three conditions for a skip's drop,
     using the stop and `--cause-window`. This goes for cuts too.
   - `prompt NAME`: the first to begin among the other announcements that began at the stop, and the
     successors that began at most `--cause-window` before or after it. An announcement begins once,
     at its first start, logged or implied, unless it was already dropped.
   - `unexplained`.
 - A retry is a successor with the same prompt and words, queued at most `--retry-window` after the
-  stop, or before it, with no key but skip or repeat between the two queuings. Its spacing and its
+  stop, or before it, with no key but a skip or repeat between the two queuings. Its spacing and its
   own labels don't matter.
 - A loss's recovery is the first of these that fits.
   - `recovered`: one retry had all of the loss's important words heard, however it ended. The first
@@ -97,6 +104,8 @@
   - `recovery unknown`: a retry's outcome is unknown, or the terminal's last event is before the
     window's end, with no restart or other key since the loss was queued.
   - `not recovered`.
+- A line that can't be read, or speech of an id that wasn't queued, is reported, and doesn't leave a
+  recovery open.
 - Causes, and the prompts under each, are ordered by most not recovered, then most losses, and then
   the printed name.
 - Control characters from a log are replaced in the report.
