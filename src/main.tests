@@ -891,3 +891,24 @@ test "a recovery is unknown while its own terminal's log leaves it open" with sc
       }
   })
 }
+
+test "a damaged line is reported, and doesn't leave a recovery open" with scenarios {
+  with_tool(() => {
+    (damage, complaint) = each(
+      (log_text("2000 queued a2 total")[..99] + "\n", "must be JSON, but ends too soon"),
+      (log_text("2000 finished a2"), "announcement a2 wasn't queued earlier in the log"),
+    )
+
+    log = log_text("0 queued a1 total; 500 flushed") + damage + log_text("10500 key repeat")
+    expect run_command("--show causes", input: log) == CommandResult {
+      exit_code: 1,
+      stdout: """
+        Causes of the losses
+        1. unexplained: 1 loss, 1 not recovered
+          total: not recovered (1)
+
+        """,
+      stderr: "heard: standard input:3: {complaint}\n",
+    }
+  })
+}
