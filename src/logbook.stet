@@ -1,7 +1,7 @@
 // Gathers the lines of all the logs, and files their events by terminal.
 import ./log { Entry, Origin, Problem }
 import ./merge
-import ./replay { Announcement, History, Timing }
+import ./replay { Announcement, History, Settings }
 
 pub type Logbook { entries: Map<Text, List<Entry>>, problems: List<Problem> }
   // A terminal's clock never goes back within a file in silence.
@@ -98,13 +98,13 @@ spec fn accounts_for(history: History, entries: [Entry]) -> Bool {
   }
 }
 
-fn history_of(take entries: List<Entry>, timing: Timing) -> History {
+fn history_of(take entries: List<Entry>, settings: Settings) -> History {
   claim accounts_for(result, old entries)
 
-  replay.replay(merge.merge(entries), timing)
+  replay.replay(merge.merge(entries), settings)
 }
 
-pub fn Logbook.reconstruct(take self, timing: Timing) -> Findings {
+pub fn Logbook.reconstruct(take self, settings: Settings) -> Findings {
   // Each terminal is reported once, and nothing that it queued or that was pressed on it is lost.
   claim result.terminals.size == old @entries.size
   claim every name, entries in old @entries {
@@ -121,7 +121,7 @@ pub fn Logbook.reconstruct(take self, timing: Timing) -> Findings {
 
   var terminals = List<Terminal>(), problems = take @problems
   for name, entries in take @entries {
-    history = history_of(entries, timing)
+    history = history_of(entries, settings)
     problems.extend(history.problems)
     terminals.push(Terminal { name, history })
   }

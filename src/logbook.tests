@@ -39,6 +39,6 @@ test "a good line is reported exactly when its terminal's clock went back in its
     }
   }
 
-  findings = book.reconstruct(story.timing)
+  findings = book.reconstruct(story.settings)
   expect findings.problems.map(problem => problem.origin) == expected
 }

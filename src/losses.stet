@@ -3,7 +3,7 @@ import ./cause { Cause, Culprits }
 import ./log { Entry }
 import ./ranking
 import ./recovery { Recovery, Retries }
-import ./replay { Announcement, Timing }
+import ./replay { Announcement, Settings }
 import ./speech { Timeline }
 
 pub data Loss { cause: Cause, recovery: Recovery }
@@ -25,7 +25,7 @@ pub fn explain(
   edit announcements: [Announcement],
   entries: [Entry],
   timeline: Timeline,
-  timing: Timing,
+  settings: Settings,
 ) {
   proved require recovery.in_queue_order(announcements) and log.in_order(entries)
 
@@ -37,12 +37,12 @@ pub fn explain(
   claim every one in announcements { agrees_with_ranking(one) }
   claim every one in announcements {
     if one.loss is some(loss) {
-      loss.recovery.fits(one, announcements, entries, timing.retry_window)
+      loss.recovery.fits(one, announcements, entries, settings.retry_window)
     }
   }
 
-  culprits = Culprits(announcements, entries, timeline, timing.cause_window)
-  retries = Retries(announcements, entries, timing.retry_window)
+  culprits = Culprits(announcements, entries, timeline, settings.cause_window)
+  retries = Retries(announcements, entries, settings.retry_window)
   losses = announcements.map(announcement => if is_loss(announcement) {
     Loss { cause: culprits.cause_of(announcement), recovery: retries.recovery_of(announcement) }
   } else {
@@ -55,10 +55,10 @@ pub fn explain(
   // Storing the answers changes nothing that they rest on.
   prove every position, one in announcements {
     if one.loss is some(loss) {
-      loss.recovery.fits(one, announcements, entries, timing.retry_window)
+      loss.recovery.fits(one, announcements, entries, settings.retry_window)
     }
   } by {
-    still_fits(before, announcements, position, entries, timing.retry_window)
+    still_fits(before, announcements, position, entries, settings.retry_window)
   }
 }
 

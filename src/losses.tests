@@ -139,8 +139,8 @@ test "causes and recoveries agree with a model that reads the log for each loss"
   for _ in 0..2000 {
     entries = draw_log(edit rng)
     (cause_window, retry_window) = (draw_window(edit rng), draw_window(edit rng))
-    timing = Timing { ..story.timing, skip_window: 1ms, cause_window, retry_window }
-    all = replay.replay(entries, timing).announcements
+    settings = Settings { ..story.settings, skip_window: 1ms, cause_window, retry_window }
+    all = replay.replay(entries, settings).announcements
     for position, announcement in all {
       if announcement.verdict.outcome is not :cut_off(:terminal) | :dropped(:terminal)
           or has_all_of(announcement, announcement) {

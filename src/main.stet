@@ -8,7 +8,7 @@ import ./log { Origin }
 import ./logbook { Findings, Logbook }
 import ./page { Page }
 import ./ranking
-import ./replay { Timing }
+import ./replay { Settings }
 import ./summary
 import ./transcript
 
@@ -69,14 +69,14 @@ fn complain(message: Str) { Log.line("heard: {system.unquoted_line(message)}") }
 fn main() -> u8 {
   options = cli.read<Options>("heard") catch e { return cli.report(e) }
   book = read_logs(options.logs) catch e { return io.report(exit_unreadable, "heard: {e}") }
-  timing = Timing {
+  settings = Settings {
     late_after: options.late_after,
     skip_window: options.skip_window,
     cause_window: options.cause_window,
     retry_window: options.retry_window,
   }
 
-  findings = book.reconstruct(timing)
+  findings = book.reconstruct(settings)
 
   for problem in findings.problems {
     file = if options.logs.is_empty() {

@@ -8,7 +8,7 @@ import ./speech { Evidence, Progress, Skips, Timeline, Verdict }
 import ./stamp { Stamp }
 import ./voice { Voice }
 
-pub data Timing {
+pub data Settings {
   late_after: Duration,  // An announcement that waits longer than this is late.
   skip_window: Duration,
   cause_window: Duration,
@@ -95,7 +95,7 @@ table Conflict      | text: Str {
   word_out_of_range | "doesn't have that many words"
 }
 
-pub fn replay(entries: [Entry], timing: Timing) -> History {
+pub fn replay(entries: [Entry], settings: Settings) -> History {
   proved require every j in 0..entries.size {
     every i in 0..j { entries[i].at.moment <= entries[j].at.moment }
   }
@@ -126,7 +126,7 @@ pub fn replay(entries: [Entry], timing: Timing) -> History {
       any entry in entries {
         is_skip(entry.action)
           and announcement.at.moment < entry.at.moment <= announcement.ended
-          and announcement.ended - entry.at.moment <= timing.skip_window
+          and announcement.ended - entry.at.moment <= settings.skip_window
       }
     }
   }
@@ -135,7 +135,7 @@ pub fn replay(entries: [Entry], timing: Timing) -> History {
   claim every announcement in result.announcements {
     if announcement.verdict.outcome is :dropped(:vendor) {
       any press in entries {
-        may_clear(press, announcement, timing) and every entry in entries {
+        may_clear(press, announcement, settings) and every entry in entries {
           if entry.action is :started(_) { not is_between(entry, press, announcement) }
         }
       }
@@ -146,7 +146,7 @@ pub fn replay(entries: [Entry], timing: Timing) -> History {
   claim every announcement in result.announcements {
     if announcement.verdict.outcome is :dropped(:terminal) {
       every press in entries {
-        if may_clear(press, announcement, timing) {
+        if may_clear(press, announcement, settings) {
           any entry in entries {
             is_speech(entry.action) and is_between(entry, press, announcement)
           }
@@ -172,7 +172,7 @@ pub fn replay(entries: [Entry], timing: Timing) -> History {
   // It's only called late if it began too long after it was queued, and that's the wait it's given.
   claim every announcement in result.announcements {
     if announcement.late_wait is some(wait) {
-      wait == announcement.at.moment - announcement.queued and wait > timing.late_after
+      wait == announcement.at.moment - announcement.queued and wait > settings.late_after
     }
   }
 
@@ -197,7 +197,7 @@ pub fn replay(entries: [Entry], timing: Timing) -> History {
   // out.
   claim every announcement in result.announcements {
     if announcement.loss is some(loss) {
-      loss.recovery.fits(announcement, result.announcements, entries, timing.retry_window)
+      loss.recovery.fits(announcement, result.announcements, entries, settings.retry_window)
     }
   }
 
@@ -258,20 +258,20 @@ pub fn replay(entries: [Entry], timing: Timing) -> History {
     }
   }
 
-  timeline = timeline_of(entries, queue.tracked, timing.skip_window)
-  var announcements = queue.tracked.map(tracked => tracked.conclude(timeline, timing))
+  timeline = timeline_of(entries, queue.tracked, settings.skip_window)
+  var announcements = queue.tracked.map(tracked => tracked.conclude(timeline, settings))
   prove every start in timeline.starts { has_speech_at(entries, start) }
   prove every announcement in announcements {
     if announcement.verdict.outcome is :dropped(:terminal) {
       every press in entries {
-        if may_clear(press, announcement, timing) {
+        if may_clear(press, announcement, settings) {
           any start in timeline.starts { press.at.moment <= start < announcement.ended }
         }
       }
     }
   }
 
-  losses.explain(edit announcements, entries, timeline, timing)
+  losses.explain(edit announcements, entries, timeline, settings)
   History { announcements, keys, problems }
 }
 
@@ -486,7 +486,7 @@ fn Tracked.lose(edit self) {
   if @evidence.stop is none { @evidence.stop = :lost }
 }
 
-fn Tracked.conclude(self, timeline: Timeline, timing: Timing) -> Announcement {
+fn Tracked.conclude(self, timeline: Timeline, settings: Settings) -> Announcement {
   claim result.verdict.words_heard == 0 or any step in @evidence.progress {
     step.words == result.verdict.words_heard
       and if result.verdict.outcome is :cut_off(_) { step.at < result.ended }
@@ -505,7 +505,7 @@ fn Tracked.conclude(self, timeline: Timeline, timing: Timing) -> Announcement {
   // A cut is the vendor's exactly when one of this announcement's own skips explains it.
   claim if result.verdict.outcome is :cut_off(blame) {
     (blame is :vendor) == any pressed in @skips {
-      result.at.moment < pressed <= result.ended and result.ended - pressed <= timing.skip_window
+      result.at.moment < pressed <= result.ended and result.ended - pressed <= settings.skip_window
     }
   }
 
@@ -513,13 +513,13 @@ fn Tracked.conclude(self, timeline: Timeline, timing: Timing) -> Announcement {
     (blame is :vendor) == timeline.is_cleared(result.queued, result.ended)
   }
 
-  verdict = speech.judge(@evidence, Skips(@skips, timing.skip_window), timeline)
+  verdict = speech.judge(@evidence, Skips(@skips, settings.skip_window), timeline)
   ended = match (verdict.outcome, @evidence.stop) {
     (:cut_off(_) | :dropped(_), some(:interrupted(at))) => at
     else => @last_sign
   }
 
-  late_wait = if @wait is some(wait) and wait > timing.late_after { wait } else { none }
+  late_wait = if @wait is some(wait) and wait > settings.late_after { wait } else { none }
   Announcement {
     script: @script,
     verdict,

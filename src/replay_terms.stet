@@ -29,10 +29,10 @@ pub spec fn in_order(keys: [KeyPress]) -> Bool {
 spec fn is_skip(action: Action) -> Bool { action is :key(press) and press.key == "skip" }
 
 // The entry is a skip from after the announcement was queued, and just before it was dropped.
-spec fn may_clear(press: Entry, dropped: Announcement, timing: Timing) -> Bool {
+spec fn may_clear(press: Entry, dropped: Announcement, settings: Settings) -> Bool {
   is_skip(press.action)
     and dropped.queued < press.at.moment <= dropped.ended
-    and dropped.ended - press.at.moment <= timing.skip_window
+    and dropped.ended - press.at.moment <= settings.skip_window
 }
 
 spec fn is_between(entry: Entry, press: Entry, dropped: Announcement) -> Bool {

@@ -3,10 +3,10 @@
 // letter of its id.
 import time
 import ./log { Action, Entry, Origin, Press, Script, Subject, WordEnd }
-import ./replay { History, Timing }
+import ./replay { History, Settings }
 import ./stamp { Stamp }
 
-pub const timing = Timing {
+pub const settings = Settings {
   late_after: 2s,
   skip_window: 500ms,
   cause_window: 500ms,
@@ -45,7 +45,7 @@ pub fn history(story: Str) -> History {
     entries.push(Entry { at, action: action(words[1..].join(" ")), origin })
   }
 
-  replay.replay(entries, timing)
+  replay.replay(entries, settings)
 }
 
 // A story that's written as a log names each announcement's prompt, as in "0 queued a total".
