@@ -1,7 +1,7 @@
 // Infers what caused a loss, from timing alone.
 part cause_terms
 
-import ./log { Entry }
+import ./log { Entry, SkipKeys }
 import ./peaks { Peaks }
 import ./replay { Announcement, KeyPress }
 import ./speech { Timeline }
@@ -30,6 +30,7 @@ pub type Culprits {
   pub readonly announcements: [Announcement],
   pub readonly entries: [Entry],
   pub readonly timeline: read Timeline,
+  pub readonly skip_keys: read SkipKeys,
   pub readonly window: Duration,
   presses: List<KeyPress>,  // These leave out the skips.
   restarts: List<Moment>,
@@ -39,11 +40,11 @@ pub type Culprits {
 }
   claim replay.in_order(@presses)
   claim every key in @presses {
-    key.press.key != "skip"
+    not replay.is_skip(:key(key.press), @skip_keys)
       and any entry in @entries { entry.at == key.at and entry.action == :key(key.press) }
   }
   claim every entry in @entries {
-    if entry.action is :key(press) and press.key != "skip" {
+    if entry.action is :key(_) and not replay.is_skip(entry.action, @skip_keys) {
       any key in @presses { key.at == entry.at }
     }
   }
@@ -74,14 +75,16 @@ pub fn Culprits.new(
   announcements: [Announcement],
   entries: [Entry],
   timeline: Timeline,
+  skip_keys: SkipKeys,
   window: Duration,
 ) -> Culprits {
   proved require log.in_order(entries)
   claim identical(result.announcements, announcements) and identical(result.entries, entries)
   claim identical(result.timeline, timeline) and result.window == window
+  claim identical(result.skip_keys, skip_keys)
 
   presses = entries.filter_map(entry => {
-    if entry.action is :key(press) and press.purpose() != :skip {
+    if entry.action is :key(press) and not press.is_skip(skip_keys) {
       KeyPress { at: entry.at, press }
     } else {
       none
@@ -106,6 +109,7 @@ pub fn Culprits.new(
     announcements,
     entries,
     timeline,
+    skip_keys,
     window,
     presses,
     restarts,

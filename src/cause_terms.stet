@@ -1,10 +1,10 @@
 // The terms that the claims in cause.stet are written in. None of this runs.
 part of cause
 
-// The entry is a press, other than skip, that meets the three conditions for a skip's drop.
+// The entry is a press, other than a skip, that meets the three conditions for a skip's drop.
 spec fn Culprits.is_suspect_key(self, entry: Entry, loss: Announcement) -> Bool {
-  entry.action is :key(press)
-    and press.key != "skip"
+  entry.action is :key(_)
+    and not replay.is_skip(entry.action, @skip_keys)
     and loss.queued < entry.at.moment <= loss.ended
     and loss.ended - entry.at.moment <= @window
     and not any start in @timeline.starts { entry.at.moment <= start < loss.ended }

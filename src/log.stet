@@ -42,8 +42,13 @@ pub fn Action.id(self) -> Str? {
   }
 }
 
-// The keys that mean something to the analysis. Any other is only shown in the transcript.
-pub type Purpose = skip | repeat | correct
+// The names of the keys that mean skip, besides `skip` itself.
+pub type SkipKeys = Set<Text>
+
+pub fn Press.is_skip(self, skip_keys: SkipKeys) -> Bool { @key == "skip" or skip_keys.has(@key) }
+
+// The other keys that mean something to the analysis. One keeps its purpose even if it also skips.
+pub type Purpose = repeat | correct
 
 pub fn Press.purpose(self) -> Purpose? { Purpose.from_name(@key) }
 

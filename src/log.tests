@@ -17,7 +17,7 @@ test "each kind of event is read" {
   expect parse_action(`"event":"interrupted","id":"a"`) == :interrupted(Subject { id: "a" })
   expect parse_action(`"event":"flushed"`) == :flushed
   expect parse_action(`"event":"restarted","battery":80`) == :restarted
-  expect parse_action(`"event":"key","key":"skip"`) is :key(press) and press.purpose() == :skip
+  expect parse_action(`"event":"key","key":"skip"`) is :key(press) and press.is_skip(Set())
 }
 
 test "a time keeps its offset" {

@@ -1,6 +1,6 @@
 // Explains each loss, which is an announcement whose important words the terminal left unspoken.
 import ./cause { Cause, Culprits }
-import ./log { Entry }
+import ./log { Entry, SkipKeys }
 import ./ranking
 import ./recovery { Recovery, Retries }
 import ./replay { Announcement, Settings }
@@ -37,12 +37,12 @@ pub fn explain(
   claim every one in announcements { agrees_with_ranking(one) }
   claim every one in announcements {
     if one.loss is some(loss) {
-      loss.recovery.fits(one, announcements, entries, settings.retry_window)
+      loss.recovery.fits(one, announcements, entries, settings.skip_keys, settings.retry_window)
     }
   }
 
-  culprits = Culprits(announcements, entries, timeline, settings.cause_window)
-  retries = Retries(announcements, entries, settings.retry_window)
+  culprits = Culprits(announcements, entries, timeline, settings.skip_keys, settings.cause_window)
+  retries = Retries(announcements, entries, settings.skip_keys, settings.retry_window)
   losses = announcements.map(announcement => if is_loss(announcement) {
     Loss { cause: culprits.cause_of(announcement), recovery: retries.recovery_of(announcement) }
   } else {
@@ -55,10 +55,10 @@ pub fn explain(
   // Storing the answers changes nothing that they rest on.
   prove every position, one in announcements {
     if one.loss is some(loss) {
-      loss.recovery.fits(one, announcements, entries, settings.retry_window)
+      loss.recovery.fits(one, announcements, entries, settings.skip_keys, settings.retry_window)
     }
   } by {
-    still_fits(before, announcements, position, entries, settings.retry_window)
+    still_fits(before, announcements, position, entries, settings.skip_keys, settings.retry_window)
   }
 }
 
@@ -67,13 +67,14 @@ proof fn still_fits(
   after: [Announcement],
   position: Int,
   entries: [Entry],
+  skip_keys: SkipKeys,
   window: Duration,
 ) {
   require 0 <= position < after.size and after.size == before.size
   require every i, one in after { identical(one, Announcement { ..before[i], loss: one.loss }) }
   claim every found: Recovery {
-    if found.fits(before[position], before, entries, window) {
-      found.fits(after[position], after, entries, window)
+    if found.fits(before[position], before, entries, skip_keys, window) {
+      found.fits(after[position], after, entries, skip_keys, window)
     }
   }
 }

@@ -4,7 +4,7 @@ import io
 import system
 import ./causes
 import ./episodes
-import ./log { Origin }
+import ./log { Name, Origin }
 import ./logbook { Findings, Logbook }
 import ./page { Page }
 import ./ranking
@@ -25,13 +25,16 @@ data Options {
   logs: List<cli.File>,        // logs in JSON Lines, or else standard input
   show: List<Section>,         // print only this section
   late_after: Span = 2s,       // the longest wait in the queue that isn't late
-  skip_window: Span = 500ms,   // how soon after the skip key an interruption is the vendor's
+  skip_key: List<Name>,        // another key that means skip
+  skip_window: Span = 500ms,   // how soon after a skip key an interruption is the vendor's
   episode_gap: Span = 20s,     // the longest pause within an episode of confusion
   cause_window: Span = 500ms,  // how close to a loss a key or a prompt is taken as its cause
   retry_window: Span = 10s,    // how soon after a loss its retry has to be queued
 }
 
-Options is cli.Cli { logs as "LOG", show as "--show" }
+Options is cli.Cli {
+  logs as "LOG", show as "--show", skip_key as "--skip-key NAME"
+}
 
 fn read_log(edit book: Logbook, take reader: io.Reader, file: Size) {
   var line_number = 0
@@ -71,6 +74,7 @@ fn main() -> u8 {
   book = read_logs(options.logs) catch e { return io.report(exit_unreadable, "heard: {e}") }
   settings = Settings {
     late_after: options.late_after,
+    skip_keys: Set.of(options.skip_key),
     skip_window: options.skip_window,
     cause_window: options.cause_window,
     retry_window: options.retry_window,

@@ -912,3 +912,102 @@ test "a damaged line is reported, and doesn't leave a recovery open" with scenar
     }
   })
 }
+
+const skipped_sale = "0 key scan; 80 queued a1 draw; 80 queued a2 total; 120 started a1; "
+  + "450 word a1 1; 780 word a1 2; 900 key next; 930 flushed; 30000 key scan"
+
+test "a key that's named as a skip cuts off and drops for the vendor" with scenarios {
+  with_tool(() => {
+    expect run_on("--skip-key next", [skipped_sale]) == CommandResult {
+      stdout: """
+        Summary of 2 announcements on 1 terminal
+          completed: 0
+          cut off by the terminal: 0
+          cut off by the vendor's skip: 1
+          dropped by the terminal: 0
+          dropped by the vendor's skip: 1
+          unknown: 0
+        Of these, 0 started late.
+
+        Prompts whose important words most often went unspoken
+        1. draw: unspoken in 0 of 1 announcement
+          not counted: skipped by the vendor (1)
+        2. total: unspoken in 0 of 1 announcement
+          not counted: dropped by the vendor's skip (1)
+
+        Causes of the losses
+        None.
+
+        Episodes of confusion
+        None.
+
+        Transcript of madrid-14, 2027-01-05 (UTC+01:00)
+          09:30:00.000 key scan
+          09:30:00.120 "Cupón diario" (draw a1, cut off by the vendor's skip)
+            not heard: "del martes" (important: day)
+          09:30:00.900 key next
+          09:30:00.930 nothing heard (total a2, dropped by the vendor's skip)
+            not heard: "Total dos euros" (important: amount)
+          09:30:30.000 key scan
+
+        """,
+    }
+  })
+}
+
+test "names are matched exactly, and naming skip or an absent key changes nothing" with scenarios {
+  with_tool(() => {
+    sections = "--show summary --show causes --show transcripts"
+    options = each(
+      "--skip-key Next --skip-key skip --skip-key mute",
+      "--skip-key 'next '",
+      "--skip-key nex",
+      "--skip-key next,mute",
+      "",
+    )
+    expect run_on("{sections} {options}", [skipped_sale]) == CommandResult {
+      stdout: """
+        Summary of 2 announcements on 1 terminal
+          completed: 0
+          cut off by the terminal: 1
+          cut off by the vendor's skip: 0
+          dropped by the terminal: 1
+          dropped by the vendor's skip: 0
+          unknown: 0
+        Of these, 0 started late.
+
+        Causes of the losses
+        1. key next: 2 losses, 2 not recovered
+          draw: not recovered (1)
+          total: not recovered (1)
+
+        Transcript of madrid-14, 2027-01-05 (UTC+01:00)
+          09:30:00.000 key scan
+          09:30:00.120 "Cupón diario" (draw a1, cut off by the terminal)
+            not heard: "del martes" (important: day)
+            cause: key next; not recovered
+          09:30:00.900 key next
+          09:30:00.930 nothing heard (total a2, dropped by the terminal)
+            not heard: "Total dos euros" (important: amount)
+            cause: key next; not recovered
+          09:30:30.000 key scan
+
+        """,
+    }
+  })
+}
+
+test "an empty or blank name for a skip key is a bad option" with scenarios {
+  with_tool(() => {
+    name = each("", " ", "\t", "\u{a0}")
+    expect run_on("--skip-key next --skip-key '{name}'", [skipped_sale])
+      == CommandResult { exit_code: 2, stderr: "heard: --skip-key: can't be blank (see --help)\n" }
+  })
+}
+
+test "the help gives the option for skip keys" with scenarios {
+  with_tool(() => {
+    expect run_command("--help").stdout
+      .contains("--skip-key NAME      another key that means skip (can be repeated)\n")
+  })
+}

@@ -1,5 +1,5 @@
 // Decides whether the vendor went on to hear the important words of a loss.
-import ./log { Action, Entry, Script }
+import ./log { Action, Entry, Script, SkipKeys }
 import ./peaks { Peaks }
 import ./replay { Announcement }
 
@@ -18,16 +18,19 @@ pub Recovery is Shown {
   }
 }
 
-spec fn ends_sale(entry: Entry, loss: Announcement) -> Bool {
+spec fn ends_sale(entry: Entry, loss: Announcement, skip_keys: SkipKeys) -> Bool {
   entry.at.moment > loss.queued
     and (entry.action is :restarted
-      or (entry.action is :key(press) and press.key != "skip" and press.key != "repeat"))
+      or (entry.action is :key(press)
+        and not replay.is_skip(entry.action, skip_keys)
+        and press.key != "repeat"))
 }
 
 spec fn is_retry(
   other: Announcement,
   loss: Announcement,
   entries: [Entry],
+  skip_keys: SkipKeys,
   window: Duration,
 ) -> Bool {
   other.script.prompt == loss.script.prompt
@@ -35,7 +38,7 @@ spec fn is_retry(
     and other.queued > loss.queued
     and other.queued - loss.ended <= window
     and every entry in entries {
-      if ends_sale(entry, loss) { entry.at.moment > other.queued }
+      if ends_sale(entry, loss, skip_keys) { entry.at.moment > other.queued }
     }
 }
 
@@ -46,9 +49,14 @@ spec fn makes_up_for(retry: Announcement, loss: Announcement) -> Bool {
 }
 
 // The log ends before the window does, and nothing rules out a further retry.
-spec fn ends_early(entries: [Entry], loss: Announcement, window: Duration) -> Bool {
+spec fn ends_early(
+  entries: [Entry],
+  loss: Announcement,
+  skip_keys: SkipKeys,
+  window: Duration,
+) -> Bool {
   every entry in entries {
-    entry.at.moment - loss.ended < window and not ends_sale(entry, loss)
+    entry.at.moment - loss.ended < window and not ends_sale(entry, loss, skip_keys)
   }
 }
 
@@ -58,20 +66,23 @@ pub spec fn Recovery.fits(
   loss: Announcement,
   all: [Announcement],
   entries: [Entry],
+  skip_keys: SkipKeys,
   window: Duration,
 ) -> Bool {
   if self is :recovered(id) {
     return any retry in all {
-      is_retry(retry, loss, entries, window) and makes_up_for(retry, loss) and retry.script.id == id
+      is_retry(retry, loss, entries, skip_keys, window)
+        and makes_up_for(retry, loss)
+        and retry.script.id == id
     }
   }
 
-  is_open = ends_early(entries, loss, window) or any retry in all {
-    is_retry(retry, loss, entries, window) and retry.verdict.outcome is :unknown
+  is_open = ends_early(entries, loss, skip_keys, window) or any retry in all {
+    is_retry(retry, loss, entries, skip_keys, window) and retry.verdict.outcome is :unknown
   }
 
   (self is :unknown) == is_open and every retry in all {
-    if is_retry(retry, loss, entries, window) { not makes_up_for(retry, loss) }
+    if is_retry(retry, loss, entries, skip_keys, window) { not makes_up_for(retry, loss) }
   }
 }
 
@@ -152,6 +163,7 @@ fn wording_of(script: Script) -> Wording {
 pub type Retries {
   pub readonly announcements: [Announcement],
   pub readonly entries: [Entry],
+  pub readonly skip_keys: read SkipKeys,
   pub readonly window: Duration,
   by_wording: Map<Wording, Attempts>,
   new_sales: List<Moment>,  // A new sale may have begun at each of these times.
@@ -169,20 +181,28 @@ pub type Retries {
   }
   claim @new_sales.is_sorted()
   claim every sale in @new_sales {
-    any entry in @entries { may_begin_sale(entry.action) and entry.at.moment == sale }
+    any entry in @entries {
+      may_begin_sale(entry.action, @skip_keys) and entry.at.moment == sale
+    }
   }
   claim every entry in @entries {
-    if may_begin_sale(entry.action) { @new_sales.has(entry.at.moment) }
+    if may_begin_sale(entry.action, @skip_keys) { @new_sales.has(entry.at.moment) }
   }
 
-fn may_begin_sale(action: Action) -> Bool {
-  action is :restarted or (action is :key(press) and press.purpose() is not some(:skip | :repeat))
+fn may_begin_sale(action: Action, skip_keys: SkipKeys) -> Bool {
+  action is :restarted
+    or (action is :key(press) and not press.is_skip(skip_keys) and press.purpose() != :repeat)
 }
 
-pub fn Retries.new(announcements: [Announcement], entries: [Entry], window: Duration) -> Retries {
+pub fn Retries.new(
+  announcements: [Announcement],
+  entries: [Entry],
+  skip_keys: SkipKeys,
+  window: Duration,
+) -> Retries {
   proved require in_queue_order(announcements) and log.in_order(entries)
   claim identical(result.announcements, announcements) and identical(result.entries, entries)
-  claim result.window == window
+  claim identical(result.skip_keys, skip_keys) and result.window == window
 
   var groups = Map<Wording, List<read Announcement>>()
   for done, announcement in announcements {
@@ -209,22 +229,28 @@ pub fn Retries.new(announcements: [Announcement], entries: [Entry], window: Dura
   }
 
   by_wording = Map.of_pairs(groups.map((wording, group) => (wording, Attempts(group))))
-  new_sales =
-    entries.filter_map(entry => if may_begin_sale(entry.action) { entry.at.moment } else { none })
-  Retries { announcements, entries, window, by_wording, new_sales }
+  new_sales = entries.filter_map(entry => if may_begin_sale(entry.action, skip_keys) {
+    entry.at.moment
+  } else {
+    none
+  })
+
+  Retries { announcements, entries, skip_keys, window, by_wording, new_sales }
 }
 
 pub fn Retries.recovery_of(self, loss: Announcement) -> Recovery {
-  claim result.fits(loss, @announcements, @entries, @window)
+  claim result.fits(loss, @announcements, @entries, @skip_keys, @window)
 
   attempts = @by_wording.get(wording_of(loss.script)) else panic("every announcement is grouped")
   next_sale = @new_sales.get(@new_sales.partition_point(sale => sale <= loss.queued))
   prove if next_sale is some(sale) {
-    any entry in @entries { ends_sale(entry, loss) and entry.at.moment == sale }
+    any entry in @entries {
+      ends_sale(entry, loss, @skip_keys) and entry.at.moment == sale
+    }
   }
 
   prove every entry in @entries {
-    if ends_sale(entry, loss) { next_sale is some(sale) and sale <= entry.at.moment }
+    if ends_sale(entry, loss, @skip_keys) { next_sale is some(sale) and sale <= entry.at.moment }
   }
 
   prove every attempt in attempts.all {
@@ -232,12 +258,12 @@ pub fn Retries.recovery_of(self, loss: Announcement) -> Recovery {
   }
 
   prove every attempt in attempts.all {
-    is_retry(attempt, loss, @entries, @window)
+    is_retry(attempt, loss, @entries, @skip_keys, @window)
       == (attempt.queued > loss.queued and @is_in_time(attempt, loss, next_sale))
   }
 
   prove every one in @announcements {
-    if is_retry(one, loss, @entries, @window) {
+    if is_retry(one, loss, @entries, @skip_keys, @window) {
       any attempt in attempts.all { identical(attempt, one) }
     }
   }

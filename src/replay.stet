@@ -1,7 +1,7 @@
 // Rebuilds one terminal's speech queue from its events.
 part replay_terms
 
-import ./log { Action, Entry, Press, Problem, Script }
+import ./log { Action, Entry, Press, Problem, Script, SkipKeys }
 import ./losses { Loss }
 import ./merge
 import ./speech { Evidence, Progress, Skips, Timeline, Verdict }
@@ -10,6 +10,7 @@ import ./voice { Voice }
 
 pub data Settings {
   late_after: Duration,  // An announcement that waits longer than this is late.
+  skip_keys: SkipKeys,
   skip_window: Duration,
   cause_window: Duration,
   retry_window: Duration,
@@ -63,7 +64,7 @@ type Tracked {
   sequence: Size,
   last_sign: Moment,
   wait: Duration? = none,     // This stays none if the log doesn't have the start.
-  skips: List<Moment> = [],   // The skip key was pressed at these times, while it had the voice.
+  skips: List<Moment> = [],   // A skip key was pressed at these times, while it had the voice.
   overtaken: Moment? = none,  // Another took the voice from it then, and it hasn't had it since.
   is_finished: Bool = false,  // The log has its last word, whether or not that was heard.
 }
@@ -118,13 +119,13 @@ pub fn replay(entries: [Entry], settings: Settings) -> History {
   // The vendor is never blamed for more cuts than they pressed skip.
   claim result.announcements.count(
     announcement => announcement.verdict.outcome is :cut_off(:vendor)
-  ) <= entries.count(entry => is_skip(entry.action))
+  ) <= entries.count(entry => is_skip(entry.action, settings.skip_keys))
 
   // They're only blamed if they pressed it after the announcement began, just before it stopped.
   claim every announcement in result.announcements {
     if announcement.verdict.outcome is :cut_off(:vendor) {
       any entry in entries {
-        is_skip(entry.action)
+        is_skip(entry.action, settings.skip_keys)
           and announcement.at.moment < entry.at.moment <= announcement.ended
           and announcement.ended - entry.at.moment <= settings.skip_window
       }
@@ -197,7 +198,9 @@ pub fn replay(entries: [Entry], settings: Settings) -> History {
   // out.
   claim every announcement in result.announcements {
     if announcement.loss is some(loss) {
-      loss.recovery.fits(announcement, result.announcements, entries, settings.retry_window)
+      loss.recovery.fits(
+        announcement, result.announcements, entries, settings.skip_keys, settings.retry_window,
+      )
     }
   }
 
@@ -231,10 +234,13 @@ pub fn replay(entries: [Entry], settings: Settings) -> History {
       every later in entries[done..] { key.at.moment <= later.at.moment }
     }
 
-    invariant queue.skip_count() <= entries[..done].count(earlier => is_skip(earlier.action))
+    invariant queue.skip_count()
+      <= entries[..done].count(earlier => is_skip(earlier.action, settings.skip_keys))
     invariant every tracked in queue.tracked {
       every pressed in tracked.skips {
-        any earlier in entries { is_skip(earlier.action) and earlier.at.moment == pressed }
+        any earlier in entries {
+          is_skip(earlier.action, settings.skip_keys) and earlier.at.moment == pressed
+        }
       }
     }
 
@@ -252,13 +258,13 @@ pub fn replay(entries: [Entry], settings: Settings) -> History {
     }
 
     if entry.action is :key(press) { keys.push(KeyPress { at: entry.at, press }) }
-    queue.apply(entry.action, entry.at) catch conflict {
+    queue.apply(entry.action, entry.at, settings.skip_keys) catch conflict {
       id = entry.action.id() else panic("only an event with an id can conflict")
       problems.push(Problem { origin: entry.origin, reason: "announcement {id} {conflict.text}" })
     }
   }
 
-  timeline = timeline_of(entries, queue.tracked, settings.skip_window)
+  timeline = timeline_of(entries, queue.tracked, settings)
   var announcements = queue.tracked.map(tracked => tracked.conclude(timeline, settings))
   prove every start in timeline.starts { has_speech_at(entries, start) }
   prove every announcement in announcements {
@@ -276,14 +282,16 @@ pub fn replay(entries: [Entry], settings: Settings) -> History {
 }
 
 // Every `started` is a start, whatever its id. So is the word that an announcement began with.
-fn timeline_of(entries: [Entry], tracked: [Tracked], skip_window: Duration) -> Timeline {
-  claim result.skips.window == skip_window
+fn timeline_of(entries: [Entry], tracked: [Tracked], settings: Settings) -> Timeline {
+  claim result.skips.window == settings.skip_window
   claim every pressed in result.skips.times {
-    any entry in entries { is_skip(entry.action) and entry.at.moment == pressed }
+    any entry in entries {
+      is_skip(entry.action, settings.skip_keys) and entry.at.moment == pressed
+    }
   }
 
   claim every entry in entries {
-    (if is_skip(entry.action) { result.skips.times.has(entry.at.moment) })
+    (if is_skip(entry.action, settings.skip_keys) { result.skips.times.has(entry.at.moment) })
       and if entry.action is :started(_) { result.starts.has(entry.at.moment) }
   }
 
@@ -297,16 +305,20 @@ fn timeline_of(entries: [Entry], tracked: [Tracked], skip_window: Duration) -> T
   }
 
   skips = entries.filter_map(entry => {
-    if entry.action is :key(press) and press.purpose() == :skip { entry.at.moment } else { none }
+    if entry.action is :key(press) and press.is_skip(settings.skip_keys) {
+      entry.at.moment
+    } else {
+      none
+    }
   })
 
   logged =
     entries.filter_map(entry => if entry.action is :started(_) { entry.at.moment } else { none })
   began = tracked.filter_map(each_one => each_one.evidence.began)
-  Timeline(Skips(skips, skip_window), logged + began)
+  Timeline(Skips(skips, settings.skip_window), logged + began)
 }
 
-fn Queue.apply(edit self, action: Action, at: Stamp) {
+fn Queue.apply(edit self, action: Action, at: Stamp, skip_keys: SkipKeys) {
   claim @ids()
     == if action is :queued(script) { (old self).ids() + [script.id] } else { (old self).ids() }
   claim every queued: Moment {
@@ -321,14 +333,14 @@ fn Queue.apply(edit self, action: Action, at: Stamp) {
   claim every position, tracked in @tracked {
     tracked.skips
       == (old self).skips_at(position)
-        + if is_skip(action) and (old @voice).holder_before(at.moment) == position {
+        + if is_skip(action, skip_keys) and (old @voice).holder_before(at.moment) == position {
           [at.moment]
         } else {
           []
         }
   }
 
-  claim @skip_count() <= (old self).skip_count() + Int(is_skip(action))
+  claim @skip_count() <= (old self).skip_count() + Int(is_skip(action, skip_keys))
 
   // An event adds no word or interruption but its own, and only to an announcement that it's about.
   claim every position, earlier in old @tracked { @tracked[position].follows(earlier, action, at) }
@@ -353,7 +365,7 @@ fn Queue.apply(edit self, action: Action, at: Stamp) {
     :interrupted(subject) => @interrupt(subject.id, at)
     :flushed => @flush(at)
     :restarted => @restart()
-    :key(press) => if press.purpose() == :skip { @skip(at.moment) }
+    :key(press) => if press.is_skip(skip_keys) { @skip(at.moment) }
   }
 }
 

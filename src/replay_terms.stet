@@ -26,11 +26,13 @@ pub spec fn in_order(keys: [KeyPress]) -> Bool {
   }
 }
 
-spec fn is_skip(action: Action) -> Bool { action is :key(press) and press.key == "skip" }
+pub spec fn is_skip(action: Action, skip_keys: SkipKeys) -> Bool {
+  action is :key(press) and (press.key == "skip" or skip_keys.has(press.key))
+}
 
 // The entry is a skip from after the announcement was queued, and just before it was dropped.
 spec fn may_clear(press: Entry, dropped: Announcement, settings: Settings) -> Bool {
-  is_skip(press.action)
+  is_skip(press.action, settings.skip_keys)
     and dropped.queued < press.at.moment <= dropped.ended
     and dropped.ended - press.at.moment <= settings.skip_window
 }

@@ -22,7 +22,7 @@ pub type Outcome = completed | cut_off(Blame) | dropped(Blame) | unknown
 // Speech runs in order, so the words that were heard are always the first ones.
 pub data Verdict { outcome: Outcome, words_heard: Size }
 
-// Times at which the skip key was pressed.
+// Times at which a skip key was pressed.
 pub type Skips { pub readonly times: List<Moment>, pub readonly window: Duration }
   claim @times.is_sorted()
 

@@ -8,6 +8,7 @@ import ./stamp { Stamp }
 
 pub const settings = Settings {
   late_after: 2s,
+  skip_keys: Set(),
   skip_window: 500ms,
   cause_window: 500ms,
   retry_window: 10s,
