@@ -31,7 +31,13 @@ fn follows(entries: [Entry], loss: Announcement, later: Announcement) -> Bool {
   later.queued > loss.queued and not between(entries, loss, later).has(:restarted)
 }
 
-fn modeled_cause(entries: [Entry], all: [Announcement], position: Int, window: Duration) -> Cause {
+fn modeled_cause(
+  entries: [Entry],
+  all: [Announcement],
+  position: Int,
+  named: [Text],
+  window: Duration,
+) -> Cause {
   loss = all[position]
   beginnings = queuings(entries).map(line => beginning(entries, line))
   var starts = List<Moment>()
@@ -42,7 +48,7 @@ fn modeled_cause(entries: [Entry], all: [Announcement], position: Int, window: D
   for entry in reverse entries {
     :key(press) = entry.action else continue
     at = entry.at.moment
-    if press.key == "skip" or at <= loss.queued { continue }
+    if press.key == "skip" or named.has(press.key) or at <= loss.queued { continue }
     if starts.any(start => at <= start < loss.ended) { continue }
     if loss.ended - window <= at <= loss.ended { return :key(press.key) }
   }
@@ -63,14 +69,18 @@ fn has_all_of(heard: Announcement, loss: Announcement) -> Bool {
   loss.script.important.all((_, numbers) => numbers.all(n => n <= heard.verdict.words_heard))
 }
 
-fn is_other_key(action: Action) -> Bool {
-  action is :key(press) and press.key != "skip" and press.key != "repeat"
+fn is_other_key(action: Action, named: [Text]) -> Bool {
+  action is :key(press)
+    and press.key != "skip"
+    and press.key != "repeat"
+    and not named.has(press.key)
 }
 
 fn modeled_recovery(
   entries: [Entry],
   all: [Announcement],
   loss: Announcement,
+  named: [Text],
   window: Duration,
 ) -> Recovery {
   retries = all.filter(other => {
@@ -78,7 +88,7 @@ fn modeled_recovery(
       and other.script.prompt == loss.script.prompt
       and other.script.words() == loss.script.words()
       and other.queued <= loss.ended + window
-      and not between(entries, loss, other).any(action => is_other_key(action))
+      and not between(entries, loss, other).any(action => is_other_key(action, named))
   })
 
   if retries.first_where(retry => has_all_of(retry, loss)) is some(retry) {
@@ -88,12 +98,14 @@ fn modeled_recovery(
   is_closed = entries.any(entry => {
     entry.at.moment >= loss.ended + window
       or (entry.at.moment > loss.queued
-        and (entry.action is :restarted or is_other_key(entry.action)))
+        and (entry.action is :restarted or is_other_key(entry.action, named)))
   })
 
   if retries.any(retry => retry.verdict.outcome is :unknown) { return :unknown }
   if is_closed { :not_recovered } else { :unknown }
 }
+
+const keys: List<Text> = ["skip", "repeat", "correct", "scan"]
 
 // Most announcements share a prompt and words, or there would seldom be a retry.
 fn draw_action(edit rng: random.Rng) -> Action {
@@ -104,7 +116,7 @@ fn draw_action(edit rng: random.Rng) -> Action {
     13..=16 => "word {id} {rng.below(3) + 1}"
     17..=19 => "finished {id}"
     20..=24 => "interrupted {id}"
-    25..=27 => "key {["skip", "repeat", "correct", "scan"][rng.below(4)]}"
+    25..=27 => "key {keys[rng.below(keys.size)]}"
     28 => "flushed"
     else => "restarted"
   })
@@ -133,13 +145,26 @@ fn draw_log(edit rng: random.Rng) -> List<Entry> {
 
 fn draw_window(edit rng: random.Rng) -> Duration { [0ms, 1ms, 4ms, 24h][rng.below(4)] }
 
+// Names up to two keys as skips, which may be the same one.
+fn draw_names(edit rng: random.Rng) -> List<Text> {
+  List.filled_by(rng.below(3), _ => keys[rng.below(keys.size)])
+}
+
 test "causes and recoveries agree with a model that reads the log for each loss" {
   set_time_limit(120s)
   var rng = random.new(each(0..10)), seen = Set<Text>()
   for _ in 0..2000 {
     entries = draw_log(edit rng)
     (cause_window, retry_window) = (draw_window(edit rng), draw_window(edit rng))
-    settings = Settings { ..story.settings, skip_window: 1ms, cause_window, retry_window }
+    named = draw_names(edit rng)
+    settings = Settings {
+      ..story.settings,
+      skip_keys: Set.of(named),
+      skip_window: 1ms,
+      cause_window,
+      retry_window,
+    }
+
     all = replay.replay(entries, settings).announcements
     for position, announcement in all {
       if announcement.verdict.outcome is not :cut_off(:terminal) | :dropped(:terminal)
@@ -149,8 +174,8 @@ test "causes and recoveries agree with a model that reads the log for each loss"
       }
 
       expected = Loss {
-        cause: modeled_cause(entries, all, position, cause_window),
-        recovery: modeled_recovery(entries, all, announcement, retry_window),
+        cause: modeled_cause(entries, all, position, named, cause_window),
+        recovery: modeled_recovery(entries, all, announcement, named, retry_window),
       }
 
       expect announcement.loss == expected

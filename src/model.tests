@@ -18,6 +18,7 @@ type Event =
   | flushed
   | restarted
   | skip
+  | next  // This key is named as another skip.
   | repeat
 
 // These add up to either side of the skip window and of the longest wait.
@@ -52,11 +53,13 @@ fn Line.text(self) -> Text {
     :finished(id) => "{@at} finished {id}"
     :interrupted(id) => "{@at} interrupted {id}"
     :flushed | :restarted => "{@at} {@event}"
-    :skip | :repeat => "{@at} key {@event}"
+    :skip | :next | :repeat => "{@at} key {@event}"
   }
 }
 
-fn history_of(lines: [Line]) -> History { story.history(lines.map(line => line.text()).join("; ")) }
+fn history_of(lines: [Line]) -> History {
+  story.history(lines.map(line => line.text()).join("; "), ["next"])
+}
 
 fn replayed(lines: [Line]) -> List<Told> {
   history_of(lines).announcements.map(found => Told {
@@ -152,7 +155,7 @@ fn ends_wait(lines: [Line], position: Size) -> Bool {
 
 fn blame_for_drop(lines: [Line], queued_at: Int, dropped_at: Int) -> speech.Blame {
   for press in lines {
-    if press.event != :skip or press.at <= queued_at { continue }
+    if press.event is not :skip | :next or press.at <= queued_at { continue }
     if not (0 <= dropped_at - press.at <= 500) { continue }
     var has_started = false
     for position, line in lines {
@@ -209,7 +212,7 @@ fn model(lines: [Line], turns: [Turn], queued: Size, id: Id) -> Told {
 
   words_heard = most_words(audible.filter(line => line.at < fell_silent), id)
   is_skipped = lines.any(line => {
-    line.event == :skip
+    line.event is :skip | :next
       and 0 <= fell_silent - line.at <= 500
       and turns.last_where(turn => lines[turn.position].at < line.at) is some(heard)
       and heard.queued == queued
@@ -253,7 +256,8 @@ test "keys change only who gets the blame, and with no keys the vendor gets none
     },
   })
 
-  expect replayed(lines.filter(line => line.event is not :skip | :repeat)) == all_on_terminal
+  expect replayed(lines.filter(line => line.event is not :skip | :next | :repeat))
+    == all_on_terminal
 }
 
 test "a log that breaks off before any interruption has nothing cut off or dropped" (

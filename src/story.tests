@@ -37,7 +37,7 @@ pub fn action(event: Str) -> Action {
   }
 }
 
-pub fn history(story: Str) -> History {
+pub fn history(story: Str, skip_keys: [Text] = []) -> History {
   var entries = List<Entry>()
   for event in story.split(';') {
     words = event.words().list()
@@ -46,7 +46,7 @@ pub fn history(story: Str) -> History {
     entries.push(Entry { at, action: action(words[1..].join(" ")), origin })
   }
 
-  replay.replay(entries, settings)
+  replay.replay(entries, Settings { ..settings, skip_keys: Set.of(skip_keys) })
 }
 
 // A story that's written as a log names each announcement's prompt, as in "0 queued a total".
