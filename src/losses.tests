@@ -2,6 +2,7 @@
 // takes the outcomes, stops and words heard as given, since model.tests checks those.
 import random
 import ./log { Action, Origin }
+import ./merge
 import ./stamp { Stamp }
 import ./story
 
@@ -186,4 +187,54 @@ test "causes and recoveries agree with a model that reads the log for each loss"
 
   // Three keys, three prompts and five retries were named, and the three other answers came up.
   expect seen.size == 14
+}
+
+// Each event goes in one of two files, or in both.
+fn draw_files(edit rng: random.Rng) -> List<Entry> {
+  entries = draw_log(edit rng)
+  left_out_of = entries.map(_ => rng.below(3))
+  var filed = List<Entry>()
+  for file in 0..2 {
+    for position, entry in entries {
+      if left_out_of[position] == file { continue }
+      filed.push(Entry { ..entry, origin: Origin { ..entry.origin, file } })
+    }
+  }
+
+  filed
+}
+
+fn logged_as_skip(take entries: List<Entry>, named: [Text]) -> List<Entry> {
+  for edit entry in entries {
+    if edit entry.action is :key(press) and named.has(press.key) { press.key = "skip" }
+  }
+
+  entries
+}
+
+// Two presses can become copies of each other once they're renamed, which shifts each `sequence`.
+fn analyzed(entries: List<Entry>, settings: Settings) -> List<Announcement> {
+  history = replay.replay(merge.merge(entries), settings)
+  history.announcements.map(announcement => Announcement { ..announcement, sequence: 0 })
+}
+
+test "naming a key gives what logging it as skip would, even across overlapping files" {
+  set_time_limit(120s)
+  var rng = random.new(each(0..5)), changed = 0
+  for _ in 0..2000 {
+    entries = draw_files(edit rng)
+    named = draw_names(edit rng)
+    plain = Settings {
+      ..story.settings,
+      skip_window: draw_window(edit rng),
+      cause_window: draw_window(edit rng),
+      retry_window: draw_window(edit rng),
+    }
+
+    found = analyzed(entries, Settings { ..plain, skip_keys: Set.of(named) })
+    expect found == analyzed(logged_as_skip(entries, named), plain)
+    if found != analyzed(entries, plain) { changed += 1 }
+  }
+
+  expect changed >= 100  // The names mattered often enough for this to be a test of them.
 }

@@ -20,6 +20,7 @@ PROMPTS = {
 }
 TERMINAL, VENDOR = "cut off by the terminal", "cut off by the vendor's skip"
 DROPPED, CLEARED = "dropped by the terminal", "dropped by the vendor's skip"
+SKIP_KEYS = ["skip", "next", "mute"]
 OUTCOMES = ["completed", TERMINAL, VENDOR, DROPPED, CLEARED, "unknown"]
 
 rng = random.Random(2027)
@@ -42,6 +43,7 @@ def sale(terminal, now):
         stamp = (OPENING + datetime.timedelta(milliseconds=at)).isoformat(timespec="milliseconds")
         events.append((at, {"at": stamp, "terminal": terminal, "event": event, **fields}))
 
+    skip_key = SKIP_KEYS[len(truth) % len(SKIP_KEYS)]
     queued, ids = now, []
     for prompt in rng.choices(list(PROMPTS), k=rng.randint(1, 4)):
         ids.append(f"n{len(truth)}")
@@ -69,7 +71,7 @@ def sale(terminal, now):
             log(now, "finished", id=id)
         elif outcome != "unknown" and position + 1 < len(ids) and not overtaken and rng.random() < 0.5:
             now += 10
-            log(now, "key", key="skip" if outcome == VENDOR else "scan")
+            log(now, "key", key=skip_key if outcome == VENDOR else "scan")
             overtaken = id
         elif outcome == "unknown":
             log(now + 5000, "restarted")
@@ -78,7 +80,7 @@ def sale(terminal, now):
             leave_unknown(overtaken)
             return now + 5000
         else:
-            log(now + 10, "key", key="skip" if outcome == VENDOR else "scan")
+            log(now + 10, "key", key=skip_key if outcome == VENDOR else "scan")
             now += rng.randint(10, 150)
             stop = rng.choice(["flushed", "interrupted"])
             log(now, stop, **({"id": id} if stop == "interrupted" else {}))
@@ -115,7 +117,8 @@ def shift(terminal):
 
 
 def show(section):
-    command = [os.environ["PROGRAM"], "--show", section, "late.jsonl", "early.jsonl"]
+    options = ["--show", section, "--skip-key", "next", "--skip-key", "mute"]
+    command = [os.environ["PROGRAM"], *options, "late.jsonl", "early.jsonl"]
     return subprocess.run(command, check=True, stdout=subprocess.PIPE, encoding="utf-8").stdout
 
 

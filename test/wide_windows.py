@@ -20,11 +20,11 @@ def spoken(id, prompt="total"):
     return [queued(id, prompt), about("started", id), about("finished", id)]
 
 
-def failed_retries():
+def failed_retries(skip_key):
     """Only the last of each loss's retries is heard, and many skips follow the last other key."""
     yield '"key","key":"repeat"'
     for n in range(333_333):
-        yield from ['"key","key":"skip"', queued(n), about("interrupted", n)]
+        yield from [f'"key","key":"{skip_key}"', queued(n), about("interrupted", n)]
     yield from spoken("last")
 
 
@@ -39,22 +39,22 @@ def backlog():
     yield queued("open")
 
 
-def check(events, expected):
+def check(events, expected, skip_keys=()):
     with open("day.jsonl", "w") as log:
         for ms, event in enumerate(events):
             at = f"2027-01-05T09:{ms // 60_000:02}:{ms // 1000 % 60:02}.{ms % 1000:03}Z"
             log.write(f'{{"at":"{at}","terminal":"t","event":{event}}}\n')
 
     options = ["--show", "causes", "--cause-window", "24h", "--retry-window", "24h"]
+    options += [f"--skip-key={name}" for name in skip_keys]
     command = [os.environ["PROGRAM"], *options, "day.jsonl"]
     report = subprocess.check_output(command, encoding="utf-8", timeout=TIME_LIMIT)
     assert report.splitlines() == ["Causes of the losses", *expected], report
 
 
-check(
-    failed_retries(),
-    ["1. prompt total: 333,333 losses, 0 not recovered", "  total: recovered (333,333)"],
-)
+recovered = ["1. prompt total: 333,333 losses, 0 not recovered", "  total: recovered (333,333)"]
+check(failed_retries("skip"), recovered)
+check(failed_retries("key9999"), recovered, [f"key{n}" for n in range(10_000)])
 check(
     backlog(),
     ["1. prompt battery: 200,000 losses, 0 not recovered", "  total: recovery unknown (200,000)"],
