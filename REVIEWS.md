@@ -78,3 +78,114 @@ Each was seen, and follows README.md or NOTES.md. All but the last exit with 0 a
   same instant, the order in which they're named can turn an unknown announcement into a loss.
 - **`--skip-key repeat` still makes episodes of confusion** of those presses (NOTES.md's open question).
 - **A retry whose `queued` line is damaged** leaves its loss `not recovered`. The owner has accepted this.
+
+## 2027-01-08, of 3e00716
+A second review of the same code. Four more bugs were found, and none is fixed.
+
+### What was tried
+- 2,000 random logs of three terminals. The summary's outcomes, the ranking and the causes were
+  recounted from the transcripts, and always matched. Mixing offsets, splitting by terminal, and
+  naming a copy or an extract after the whole log changed nothing. Naming an extract first, or rotated
+  files newest first, gave bugs 3 and 5.
+- Each way that an alert can end before the announcement under it goes on, speech after an ending,
+  and lines with two problems.
+- A leap second, the end of summer time, long waits, fields of another event, `null` labels, line
+  separators in names, misplaced options, closed streams, and a slow reader of standard error.
+- A million lines each of failed retries, starts in reverse order, restarts, episodes, and the words
+  of one text. None took over 3 s or 520 MB.
+
+### Bug 3: naming a partial copy before the whole log makes a loss that neither has
+This is `day`, and `extract` is made by `grep '"id"' day`, so it lacks only the flush.
+
+    {"at":"2027-01-05T09:00:00.000Z","terminal":"t","event":"queued","id":"z","prompt":"welcome","text":"Hola"}
+    {"at":"2027-01-05T09:00:05.000Z","terminal":"t","event":"flushed"}
+    {"at":"2027-01-05T09:00:05.000Z","terminal":"t","event":"queued","id":"a","prompt":"prize","text":"Premio veinte euros","important":{"amount":[2,3]}}
+    {"at":"2027-01-05T09:00:05.000Z","terminal":"t","event":"started","id":"a"}
+    {"at":"2027-01-05T09:00:06.500Z","terminal":"t","event":"finished","id":"a"}
+
+**Right answer:** `tmp/main extract day` shows `a` as completed, as `day` alone and `day extract` do.
+An event that's in two files counts once, so the extract adds nothing, and the only file with the
+flush has it before `a` is queued, as README.md asks. NOTES.md says that ties keep "the order of the
+files and lines", but here only the files' order is kept, and `day`'s lines are reordered. README.md's
+"name the older first" is about the files' first instant, which this isn't.
+
+**The program** exits with 0, ranks `prize: unspoken in 1 of 1 announcement`, and prints:
+
+    09:00:05.000 nothing heard (prize a, cut off by the terminal)
+
+The same loss appears, with status 1, if a copy whose flush line is torn is named before a good one.
+
+### Bug 4: a late word of a finished alert blames the terminal for the vendor's skip
+
+    {"at":"2027-01-05T09:00:00.000Z","terminal":"t","event":"queued","id":"a","prompt":"prize","text":"Premio veinte euros gracias","important":{"amount":[2,3]}}
+    {"at":"2027-01-05T09:00:00.010Z","terminal":"t","event":"started","id":"a"}
+    {"at":"2027-01-05T09:00:00.300Z","terminal":"t","event":"word","id":"a","number":1}
+    {"at":"2027-01-05T09:00:00.350Z","terminal":"t","event":"queued","id":"b","prompt":"battery","text":"Batería baja"}
+    {"at":"2027-01-05T09:00:00.400Z","terminal":"t","event":"started","id":"b"}
+    {"at":"2027-01-05T09:00:01.000Z","terminal":"t","event":"finished","id":"b"}
+    {"at":"2027-01-05T09:00:01.000Z","terminal":"t","event":"word","id":"b","number":1}
+    {"at":"2027-01-05T09:00:01.300Z","terminal":"t","event":"word","id":"a","number":2}
+    {"at":"2027-01-05T09:00:01.600Z","terminal":"t","event":"word","id":"a","number":3}
+    {"at":"2027-01-05T09:00:01.700Z","terminal":"t","event":"key","key":"skip"}
+    {"at":"2027-01-05T09:00:01.720Z","terminal":"t","event":"interrupted","id":"a"}
+
+**Right answer:** "Premio veinte euros" is heard, `a` is cut off by the vendor's skip, and there's no
+loss. That's what's printed without line 7, which says nothing that line 6 hadn't. By NOTES.md, an
+announcement "has the voice again, and can be skipped" once it "has a word after the other one has
+ended", and rule 3 says that a skip is never blamed on the terminal.
+
+**The program** exits with 0, ranks the amount as lost, with `prompt battery` as its cause, and prints:
+
+    09:00:00.010 "Premio" (prize a, cut off by the terminal)
+
+If `a` isn't skipped, and finishes, it's called unknown.
+
+### Bug 5 (minor): a fleet's newer file can go before one that started an hour earlier
+The first two lines are `older`, and the rest are `newer`.
+
+    {"at":"2027-01-05T08:00:00.000Z","terminal":"u","event":"key","key":"scan"}
+    {"at":"2027-01-05T09:00:00.000Z","terminal":"t","event":"flushed"}
+    {"at":"2027-01-05T09:00:00.000Z","terminal":"t","event":"queued","id":"a","prompt":"prize","text":"Premio veinte euros","important":{"amount":[2,3]}}
+    {"at":"2027-01-05T09:00:00.000Z","terminal":"t","event":"started","id":"a"}
+    {"at":"2027-01-05T09:00:01.500Z","terminal":"t","event":"finished","id":"a"}
+
+**Right answer:** `tmp/main newer older` shows `a` as completed. NOTES.md says that "in the first
+instant that a file has for a terminal, it follows the files that started earlier". README.md only
+asks for the older first if they start at the same instant.
+
+**The program** exits with 0, and ranks `a` as a loss, cut off with nothing heard. It's right if the
+scan is on `t`.
+
+### Bug 6 (minor): a word past the text's end hides its line's other problem
+
+    {"at":"2027-01-05T09:00:00.000Z","terminal":"t","event":"queued","id":"a","prompt":"prize","text":"Premio 20€","important":{"amount":[2]}}
+    {"at":"2027-01-05T09:00:00.900Z","terminal":"t","event":"word","id":"a","number":3}
+    {"at":"2027-01-05T09:00:01.000Z","terminal":"t","event":"flushed"}
+
+**Right answer:** line 2 is also reported for its missing start, and `a` isn't called dropped. NOTES.md
+says that "a line with several problems has each named", and that the first `word` of a waiting
+announcement implies a start.
+
+**The program** exits with 1, names only `doesn't have that many words`, and calls `a` dropped by the
+terminal. If the flush comes first, `a` stays dropped, and isn't reported as spoken after its drop.
+
+### More known gaps that could hurt, for the owner to decide
+Each was seen, and can be read from README.md or NOTES.md. All but the last exit with 0 and give no
+warning.
+
+- **Separate logs of the queue, the speech and the interruptions depend on the order of their names.**
+  In that order, which is SPEC.md's, a flush cuts off a replacement that starts at its instant, even
+  though it finishes. That's a loss, which goes away if the interruptions are named first.
+- **Speech that goes on after a cut is never reported.** An announcement whose words went on for 5 s
+  after a flush, up to `finished`, is a loss with nothing heard.
+- **A late `interrupted` of a reused id cuts off the retry.** Logged 20 ms after the flush, it turned
+  one recovered loss into two that weren't recovered.
+- **An announcement that goes on after an alert is flushed doesn't get the voice back.** Its amount
+  isn't heard, and its skip is blamed on the terminal. Both are right if the alert is `interrupted`.
+- **A skip just before a start is blamed on the terminal.** With a skip at 990 ms, a finish and the
+  next start at 1,000, and a flush at 1,020, the second announcement is a loss.
+- **A retry recovers a loss however late it's spoken,** even ten minutes on, after the next `scan`.
+- **A volume key rules out a recovery.** A vendor who presses `volume_up` and then `repeat`, and hears
+  the whole amount, has `not recovered`.
+- **An announcement that's cut off, and then spoken in full without being queued again,** is shown
+  with nothing heard, and not recovered. Its second start is reported.
