@@ -1,9 +1,7 @@
 # Notes
 
 ## Open questions about the spec
-- **Does `--skip-key repeat` or `--skip-key correct` take those presses out of the episodes?** For
-  now, no. They're skips for outcomes, blame, causes and recoveries, but rule 5 keeps each in its
-  episode, as a repeat request or a correction.
+None.
 
 ## Rules that must always hold
 1. A word is never shown as heard unless the log says that it finished before the interruption.
@@ -31,6 +29,8 @@
 - A skip is a press of `skip`, or of a key that `--skip-key` names, on any terminal. Names are matched
   exactly. A name that's given twice, or that the logs don't have, changes nothing, and an empty or
   blank one is a bad option.
+- With `--skip-key repeat` or `--skip-key correct`, the press is a skip, and still counts in its
+  episode.
 - A transcript shows each key under the name that the log gave it.
 - Being late isn't a fifth outcome: a late announcement still ends in one of the four.
 - A cut is the vendor's if a skip key went down while that announcement was being spoken, and at
