@@ -1,5 +1,6 @@
 // Checks the rebuilt queue on logs of any events in any order, with ties and contradictions. The
 // model keeps no queue. It reads the whole log again for each announcement.
+import random
 import ./replay { History }
 import ./speech { Outcome }
 import ./story
@@ -115,8 +116,8 @@ fn Turn.is_over(self, lines: [Line], end: Size) -> Bool {
   false
 }
 
-// A start takes the voice. So does progress of something that's still open, if it hadn't begun or
-// the latest turn is over.
+// A start takes the voice. So does progress of something that's still open, if it hadn't begun, or
+// if the latest turn is over and its own end hasn't been logged.
 fn turns_in(lines: [Line]) -> List<Turn> {
   var turns = List<Turn>()
   for position, line in lines {
@@ -129,6 +130,7 @@ fn turns_in(lines: [Line]) -> List<Turn> {
       has_begun = since.any(earlier => earlier.speech(id) is not none)
       resumes = turns.last() is some(latest) and latest.is_over(lines, position)
       if has_begun and not resumes { continue }
+      if most_words(attempt(lines, turns, queued, id, position), id) == 3 { continue }
     }
 
     turns.push(turn)
@@ -142,6 +144,33 @@ fn lost_voice(lines: [Line], turns: [Turn], queued: Size, position: Int) -> Int?
   own = try turns.find_last_where(turn => turn.position <= position and turn.queued == queued)
   next = try turns.get(own + 1)
   if next.position <= position { lines[next.position].at } else { none }
+}
+
+// Says whether another announcement has had the voice since before this line's instant.
+fn is_drowned(lines: [Line], turns: [Turn], queued: Size, position: Int) -> Bool {
+  lost_voice(lines, turns, queued, position) is some(lost) and lost < lines[position].at
+}
+
+// Returns the lines before `end` at which an announcement could be heard.
+fn audible_lines(lines: [Line], turns: [Turn], queued: Size, end: Int) -> List<Line> {
+  var audible = List<Line>()
+  for position in queued..end {
+    if not is_drowned(lines, turns, queued, position) { audible.push(lines[position]) }
+  }
+
+  audible
+}
+
+// Returns the lines before `end`, from the last start at which it hadn't yet been heard in full.
+fn attempt(lines: [Line], turns: [Turn], queued: Size, id: Id, end: Int) -> [Line] {
+  for position in reverse queued..end {
+    if lines[position].event == :started(id)
+        and most_words(audible_lines(lines, turns, queued, position), id) < 3 {
+      return lines[position..end]
+    }
+  }
+
+  lines[queued..end]
 }
 
 // Says whether the line is the first sign of speech of an announcement that was still waiting.
@@ -189,12 +218,7 @@ fn model(lines: [Line], turns: [Turn], queued: Size, id: Id) -> Told {
   first = open.first_where(line => line.speech(id) is not none)
   is_late = first is some(line) and line.event is :started(_) and line.at - lines[queued].at > 2000
 
-  var audible = List<Line>()
-  for i, line in open {
-    lost = lost_voice(lines, turns, queued, queued + 1 + i)
-    if lost is none or lost == line.at { audible.push(line) }
-  }
-
+  audible = audible_lines(lines, turns, queued, queued + 1 + open.size)
   stop_position = stop else return unexplained(most_words(audible, id), is_late)
   if first is none {
     if life.any(line => line.speech(id) is not none) { return unexplained(0, is_late) }
@@ -298,6 +322,53 @@ fn check_rivals(steps: [(Pause, Event)], more: Int) {
 test "two announcements compete for the voice, in every order" {
   set_time_limit(120s)
   check_rivals([(:tick, :started(:a)), (:tick, each(:started(:b), :skip))], 4)
+}
+
+fn draw_event(edit rng: random.Rng) -> Event {
+  id = [Id.a, :a, :a, :b, :b, :c][rng.below(6)]
+  match rng.below(20) {
+    0..=2 => :started(id)
+    3..=11 => :word(id, rng.below(3) + 1)
+    12..=15 => :finished(id)
+    16..=17 => :interrupted(id)
+    18 => :skip
+    else => :flushed
+  }
+}
+
+// In each, b takes over from a. They're long enough for the voice to change hands several times.
+fn contests(seed: u64) -> List<List<Line>> {
+  var rng = random.new(seed)
+  List.filled_by(5000, _ => {
+    var steps: List<(Pause, Event)> = [(:tick, :started(:a)), (:tick, :started(:b))]
+    for _ in 0..rng.below(16) {
+      steps.push(([Pause.tie, :tick][rng.below(2)], draw_event(edit rng)))
+    }
+
+    log_of(steps)
+  })
+}
+
+test "long contests for the voice agree with the model" {
+  set_time_limit(120s)
+  for lines in contests(each(1, 2, 3, 4, 5, 6)) { expect replayed(lines) == modeled(lines) }
+}
+
+test "a word that's logged after its announcement's end changes nothing" {
+  set_time_limit(120s)
+  for lines in contests(each(1, 2)) {
+    var on_time = List<Line>()
+    for line in lines {
+      if line.event is :word(id, _) {
+        start = on_time.find_last_where(earlier => earlier.event == :started(id)) else 0
+        if most_words(on_time[start..], id) == 3 { continue }
+      }
+
+      on_time.push(line)
+    }
+
+    expect replayed(lines) == replayed(on_time)
+  }
 }
 
 // These are tried in every order while a is being spoken, b is waiting, and c hasn't been queued.
