@@ -55,7 +55,10 @@ None.
 - If another announcement has taken over the voice, a later flush isn't blamed for the earlier one,
   which is unknown. A flush at the very instant of the takeover cuts off both.
 - An announcement that was taken over has the voice again, and can be skipped or flushed, if it
-  starts again or has a word after the other one has ended.
+  starts again or has a word after the other one has ended. But once its last word or `finished` has
+  been logged, heard or not, only a new `started` gives it the voice again.
+- If an announcement starts again before it has been heard in full, its earlier end no longer keeps
+  it from going on after an alert.
 - A skip at the very instant of a start is of the announcement before.
 - An id belongs to one terminal. It may be used again, and then means the newer announcement. If the
   older one hadn't ended, it's unknown, and the line is reported.

@@ -67,6 +67,7 @@ type Tracked {
   skips: List<Moment> = [],   // A skip key was pressed at these times, while it had the voice.
   overtaken: Moment? = none,  // Another took the voice from it then, and it hasn't had it since.
   is_finished: Bool = false,  // The log has its last word, whether or not that was heard.
+  is_over: Bool = false,      // It has finished, so only a start gives it the voice again.
 }
   claim @evidence.word_count == @script.words().size
   claim if @evidence.began is some(began) { @at.moment == began }
@@ -390,6 +391,7 @@ fn Queue.start(edit self, id: Str, at: Stamp) {
   @pass_voice(@by_id.get(id), at)  // Even an announcement that isn't known takes over the voice.
   edit tracked = @tracked[@find(id)]
   is_again = tracked.evidence.began is not none
+  tracked.start_afresh()
   tracked.speak(at, @sequence)
   if is_again { fail Conflict.started_twice }
   if tracked.evidence.stop is none { tracked.wait = at.moment - tracked.evidence.queued }
@@ -404,12 +406,13 @@ fn Queue.advance(edit self, id: Str, words: Size, at: Stamp) {
   // While another announcement is being spoken, a word is only a late report, and not a return.
   is_open = @tracked[position].evidence.stop is none
   implies_start = is_open and @tracked[position].evidence.began is none
-  if implies_start or (is_open and @voice.is_free) { @pass_voice(position, at) }
+  resumes = is_open and @voice.is_free and not @tracked[position].is_over
+  if implies_start or resumes { @pass_voice(position, at) }
   if words == word_count { @voice.release(position) }
 
   edit tracked = @tracked[position]
   tracked.speak(at, @sequence)
-  if words == word_count { tracked.is_finished = true }
+  if words == word_count { (tracked.is_finished, tracked.is_over) = (true, true) }
   is_audible = tracked.evidence.stop is not some(:lost) and not tracked.is_silenced(at.moment)
   if is_audible and words > tracked.words_spoken() {
     tracked.evidence.progress.push(Progress { at: at.moment, words })
@@ -454,10 +457,17 @@ fn Queue.restart(edit self) {
 
 fn Tracked.words_spoken(self) -> Size { @evidence.progress.last()?.words else 0 }
 
+fn Tracked.is_all_spoken(self) -> Bool { @words_spoken() >= @evidence.word_count }
+
 fn Tracked.has_ended(self) -> Bool { @evidence.stop is not none or @is_finished }
 
 // One announcement often ends at the very instant that the next begins, so that instant is shared.
 fn Tracked.is_silenced(self, at: Moment) -> Bool { @overtaken is some(since) and since < at }
+
+// A start is a new chance to hear the words that were missed, even if the log has had their end.
+fn Tracked.start_afresh(edit self) {
+  if not @is_all_spoken() { @is_over = false }
+}
 
 fn Tracked.speak(edit self, at: Stamp, sequence: Size) {
   if @evidence.stop is none {
@@ -475,7 +485,7 @@ fn Tracked.speak(edit self, at: Stamp, sequence: Size) {
 // Only the first interruption counts. It may be logged well after a takeover, or even after a
 // flush, but the sound stopped at the takeover.
 fn Tracked.interrupt(edit self, at: Stamp, sequence: Size) {
-  if @overtaken is some(since) and @words_spoken() < @evidence.word_count {
+  if @overtaken is some(since) and not @is_all_spoken() {
     @evidence.stop = :interrupted(since)
   } else if @evidence.stop is none {
     @evidence.stop = :interrupted(at.moment)

@@ -155,6 +155,14 @@ test "a flush cuts off an announcement that has the voice again" {
   expect told("{resumed}; 1000 key skip; 1020 flushed") == "cut_off(vendor) 2; completed 3"
 }
 
+test "an announcement that starts again, since its end wasn't heard, can pause like any other" {
+  again = "{overtaken}; 600 finished a; 700 finished b; 800 started a"
+  paused = "900 queued c; 900 started c; 1000 finished c"
+  expect history(
+    "{again}; {paused}; 1100 word a 2; 1200 key skip; 1220 interrupted a"
+  ).announcements[0].verdict == Verdict { outcome: :cut_off(:vendor), words_heard: 2 }
+}
+
 test "a stray word of a dropped announcement doesn't silence the one that's being spoken" {
   expect told("0 queued b; 0 flushed; {speaking}; 400 word b 1; 900 finished a")
     == "unknown 0; completed 3; line 6: announcement b is spoken after it was dropped, so its outcome is unknown"
