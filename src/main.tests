@@ -1248,3 +1248,71 @@ test "a late finish doesn't make up for a last word that was talked over" with s
       }
   })
 }
+
+test "an amount that was talked over isn't heard, but one that only paused is" with scenarios {
+  with_tool(() => {
+    expect run_on_two(
+      [until_alert("total"), "600 word a 2; 1000 finished b; 1300 word a 3; 1300 finished a"],
+      [until_alert("total"), "1000 finished b; 1300 word a 2; 1600 word a 3; 1600 finished a"],
+    )
+      == CommandResult {
+        stdout: """
+          Prompts whose important words most often went unspoken
+          1. total: unspoken in 0 of 2 announcements
+            not counted: unknown (1)
+
+          Transcript of madrid-14, 2027-01-05 (UTC+01:00)
+            09:30:00.010 "Total" (total a, unknown)
+              not confirmed: "dos euros" (important: amount)
+            09:30:00.400 "Batería baja" (battery b, completed)
+
+          Transcript of sevilla-3, 2027-01-05 (UTC+01:00)
+            09:30:00.010 "Total dos euros" (total a, completed)
+            09:30:00.400 "Batería baja" (battery b, completed)
+
+          """,
+      }
+  })
+}
+
+test "what goes on after it was talked over is neither a recovery nor a loss" with scenarios {
+  with_tool(() => {
+    retried = [
+      "0 queued a total; 10 started a; 300 word a 1; 400 flushed",
+      "2000 queued r total; 2010 started r; 2300 word r 1; 2350 queued b battery; 2400 started b",
+      "2600 word r 2; 3000 finished b; 3300 finished r; 20000 key scan",
+    ]
+
+    expect run_on_two(retried, [
+      until_alert("prize"),
+      "600 word a 2; 1000 finished b; 1300 word a 3; 1400 interrupted a",
+    ])
+      == CommandResult {
+        stdout: """
+          Prompts whose important words most often went unspoken
+          1. total: unspoken in 1 of 2 announcements
+            words lost: amount (1)
+            how: cut off by the terminal (1)
+            afterward: recovery unknown (1)
+            not counted: unknown (1)
+          2. prize: unspoken in 0 of 1 announcement
+            not counted: unknown (1)
+
+          Transcript of madrid-14, 2027-01-05 (UTC+01:00)
+            09:30:00.010 "Total" (total a, cut off by the terminal)
+              not heard: "dos euros" (important: amount)
+              cause: unexplained; recovery unknown
+            09:30:02.010 "Total" (total r, unknown)
+              not confirmed: "dos euros" (important: amount)
+            09:30:02.400 "Batería baja" (battery b, completed)
+            09:30:20.000 key scan
+
+          Transcript of sevilla-3, 2027-01-05 (UTC+01:00)
+            09:30:00.010 "Cupón" (prize a, unknown)
+              not confirmed: "premiado con veinte euros" (important: amount)
+            09:30:00.400 "Batería baja" (battery b, completed)
+
+          """,
+      }
+  })
+}
