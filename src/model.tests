@@ -151,14 +151,36 @@ fn is_drowned(lines: [Line], turns: [Turn], queued: Size, position: Int) -> Bool
   lost_voice(lines, turns, queued, position) is some(lost) and lost < lines[position].at
 }
 
-// Returns the lines before `end` at which an announcement could be heard.
-fn audible_lines(lines: [Line], turns: [Turn], queued: Size, end: Int) -> List<Line> {
-  var audible = List<Line>()
+fn undrowned_lines(lines: [Line], turns: [Turn], queued: Size, end: Int) -> List<Line> {
+  var found = List<Line>()
   for position in queued..end {
-    if not is_drowned(lines, turns, queued, position) { audible.push(lines[position]) }
+    if not is_drowned(lines, turns, queued, position) { found.push(lines[position]) }
   }
 
-  audible
+  found
+}
+
+// Returns the first line before `end` at which an announcement had the voice back, with a word that
+// was talked over since it last started.
+fn gap(lines: [Line], turns: [Turn], queued: Size, end: Int) -> Int? {
+  for turn in turns {
+    if turn.queued != queued or turn.position >= end { continue }
+    for position in reverse queued..=turn.position {
+      if lines[position].event == :started(turn.id) { break }
+      words = lines[position].speech(turn.id) else continue
+      if is_drowned(lines, turns, queued, position)
+          and words > most_words(undrowned_lines(lines, turns, queued, position), turn.id) {
+        return turn.position
+      }
+    }
+  }
+
+  none
+}
+
+// Returns the lines before `end` at which an announcement could be heard.
+fn audible_lines(lines: [Line], turns: [Turn], queued: Size, end: Int) -> List<Line> {
+  undrowned_lines(lines, turns, queued, gap(lines, turns, queued, end) else end)
 }
 
 // Returns the lines before `end`, from the last start at which it hadn't yet been heard in full.
@@ -218,7 +240,12 @@ fn model(lines: [Line], turns: [Turn], queued: Size, id: Id) -> Told {
   first = open.first_where(line => line.speech(id) is not none)
   is_late = first is some(line) and line.event is :started(_) and line.at - lines[queued].at > 2000
 
-  audible = audible_lines(lines, turns, queued, queued + 1 + open.size)
+  end = queued + 1 + open.size
+  audible = audible_lines(lines, turns, queued, end)
+  if gap(lines, turns, queued, end) is not none {
+    return unexplained(most_words(audible, id), is_late)
+  }
+
   stop_position = stop else return unexplained(most_words(audible, id), is_late)
   if first is none {
     if life.any(line => line.speech(id) is not none) { return unexplained(0, is_late) }

@@ -98,6 +98,36 @@ test "words that end while another announcement has the voice weren't heard" {
   expect told("{drowned}; 1500 finished b") == "unknown 1; completed 3"
 }
 
+// Where the log has a word's end. One that's echoed ends before an alert, and again during it.
+type Placing = no_alert | after_alert | during_alert | echoed
+
+test "wherever the alerts fall, what's heard stops at the first word that was talked over" {
+  var events: List<Text> = ["queued a", "started a"], placings = List<Placing>()
+  for number in 1..=each(1, 2, 3) {
+    placing = each(Placing.all)
+    placings.push(placing)
+    word = "word a {number}"
+    events.append(match placing {
+      :no_alert => [word]
+      :after_alert => ["queued b", "started b", "finished b", word]
+      :during_alert => ["queued b", "started b", word, "finished b"]
+      :echoed => [word, "queued b", "started b", word, "finished b"]
+    })
+  }
+
+  ending = each("finished a", "interrupted a", "flushed", "restarted")
+  events.push(ending)
+  if ending == "finished a" { placings.grow_to(3, :no_alert) }
+
+  timed = List.filled_by(events.size, ms => "{ms} {events[ms]}")
+  verdict = history(timed.join("; ")).announcements[0].verdict
+  clear_words = placings.find(:during_alert) else placings.size
+  expect verdict.words_heard == clear_words
+  if placings[clear_words..].any(later => later != :during_alert) {
+    expect verdict.outcome == :unknown
+  }
+}
+
 test "an announcement that ends at the instant that the next one starts is completed" {
   events = each("900 finished a; 900 started b", "900 started b; 900 finished a")
   expect told("{speaking}; 310 queued b; {events}; 1000 interrupted a; 1100 flushed")
