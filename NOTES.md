@@ -24,6 +24,7 @@ None.
 11. A loss is never called not recovered while the log leaves its recovery open.
 12. Outcomes, blame, causes and recoveries are what they would be if each key that `--skip-key` names
     had been logged as `skip`.
+13. A word that was talked over is never shown as heard, unless its announcement starts again.
 
 ## Other rules
 - A skip is a press of `skip`, or of a key that `--skip-key` names, on any terminal. Names are matched
@@ -51,7 +52,11 @@ None.
 - What's still open at a restart or at the log's end is unknown. A restart forgets all ids.
 - A terminal has one voice, and an announcement that starts takes it over. A skip then cuts off the
   newer one alone. If the log goes on to interrupt the earlier one by its id, it was cut off at the
-  takeover. Its words that end while the newer one has the voice aren't heard.
+  takeover.
+- A word is talked over if the log first has it ending while another announcement has the voice,
+  after the takeover's instant. If its announcement then gets the voice back without a new `started`,
+  it's unknown however it ends, even if it starts again later, and only the words heard before are
+  shown as heard. After a new `started`, a word that still hasn't been heard can be talked over again.
 - If another announcement has taken over the voice, a later flush isn't blamed for the earlier one,
   which is unknown. A flush at the very instant of the takeover cuts off both.
 - An announcement that was taken over has the voice again, and can be skipped or flushed, if it

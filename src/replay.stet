@@ -56,6 +56,12 @@ pub type History {
   claim in_order(@keys)
   claim every announcement in @announcements { losses.agrees_with_ranking(announcement) }
 
+// What other announcements have done to one's words.
+type Hearing =
+  | clear
+  | talked_over  // A word that hadn't been heard ended while another had the voice.
+  | broken       // It then went on past that word, so the log can't say what the vendor made of it.
+
 // An announcement whose events are still being gathered.
 type Tracked {
   script: Script,
@@ -68,6 +74,7 @@ type Tracked {
   overtaken: Moment? = none,  // Another took the voice from it then, and it hasn't had it since.
   is_finished: Bool = false,  // The log has its last word, whether or not that was heard.
   is_over: Bool = false,      // It has finished, so only a start gives it the voice again.
+  hearing: Hearing = :clear,
 }
   claim @evidence.word_count == @script.words().size
   claim if @evidence.began is some(began) { @at.moment == began }
@@ -413,10 +420,8 @@ fn Queue.advance(edit self, id: Str, words: Size, at: Stamp) {
   edit tracked = @tracked[position]
   tracked.speak(at, @sequence)
   if words == word_count { (tracked.is_finished, tracked.is_over) = (true, true) }
-  is_audible = tracked.evidence.stop is not some(:lost) and not tracked.is_silenced(at.moment)
-  if is_audible and words > tracked.words_spoken() {
-    tracked.evidence.progress.push(Progress { at: at.moment, words })
-  }
+  if resumes and tracked.hearing is :talked_over { tracked.hearing = :broken }
+  tracked.hear(words, at.moment)
 
   if implies_start { fail Conflict.never_started }
 }
@@ -467,6 +472,17 @@ fn Tracked.is_silenced(self, at: Moment) -> Bool { @overtaken is some(since) and
 // A start is a new chance to hear the words that were missed, even if the log has had their end.
 fn Tracked.start_afresh(edit self) {
   if not @is_all_spoken() { @is_over = false }
+  if @hearing is :talked_over { @hearing = :clear }
+}
+
+// Progress stands for all the words up to it, so there can be none past one that was talked over.
+fn Tracked.hear(edit self, words: Size, at: Moment) {
+  if words <= @words_spoken() or @hearing is not :clear or @evidence.stop is some(:lost) { return }
+  if @is_silenced(at) {
+    @hearing = :talked_over
+  } else {
+    @evidence.progress.push(Progress { at, words })
+  }
 }
 
 fn Tracked.speak(edit self, at: Stamp, sequence: Size) {
@@ -485,7 +501,9 @@ fn Tracked.speak(edit self, at: Stamp, sequence: Size) {
 // Only the first interruption counts. It may be logged well after a takeover, or even after a
 // flush, but the sound stopped at the takeover.
 fn Tracked.interrupt(edit self, at: Stamp, sequence: Size) {
-  if @overtaken is some(since) and not @is_all_spoken() {
+  if @hearing is :broken {
+    @lose()
+  } else if @overtaken is some(since) and not @is_all_spoken() {
     @evidence.stop = :interrupted(since)
   } else if @evidence.stop is none {
     @evidence.stop = :interrupted(at.moment)

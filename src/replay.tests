@@ -128,6 +128,14 @@ test "wherever the alerts fall, what's heard stops at the first word that was ta
   }
 }
 
+test "a new start lets a word that was talked over be heard, unless it went on without one" {
+  drowned = "{overtaken}; 600 word a 2; 700 finished b"
+  again = "900 started a; 1800 finished a"
+  complaint = "announcement a starts again without being queued again"
+  expect told("{drowned}; {again}") == "completed 3; completed 3; line 8: {complaint}"
+  expect told("{drowned}; 800 word a 3; {again}") == "unknown 1; completed 3; line 9: {complaint}"
+}
+
 test "an announcement that ends at the instant that the next one starts is completed" {
   events = each("900 finished a; 900 started b", "900 started b; 900 finished a")
   expect told("{speaking}; 310 queued b; {events}; 1000 interrupted a; 1100 flushed")
