@@ -233,9 +233,23 @@ fn life_of(lines: [Line], queued: Size, id: Id) -> [Line] {
   rest[..end else rest.size]
 }
 
+// Returns where in its life an announcement is first stopped. A flush passes over one that has
+// finished.
+fn first_stop(lines: [Line], turns: [Turn], queued: Size, id: Id) -> Size? {
+  for i, line in life_of(lines, queued, id) {
+    position = queued + 1 + i
+    is_spared = line.event == :flushed
+      and attempt(lines, turns, queued, id, position).any(own => own.event == :finished(id))
+      and most_words(audible_lines(lines, turns, queued, position), id) == 3
+    if line.stops(id) and not is_spared { return i }
+  }
+
+  none
+}
+
 fn model(lines: [Line], turns: [Turn], queued: Size, id: Id) -> Told {
   life = life_of(lines, queued, id)
-  stop = life.find_where(line => line.stops(id))
+  stop = first_stop(lines, turns, queued, id)
   open = life[..stop else life.size]
   first = open.first_where(line => line.speech(id) is not none)
   is_late = first is some(line) and line.event is :started(_) and line.at - lines[queued].at > 2000
@@ -464,8 +478,8 @@ test "an announcement is dated by its own lines" (steps: List<(Pause, Event)>) {
   for queued, first in lines {
     :queued(id) = first.event else continue
     life = life_of(lines, queued, id)
-    stop = life.first_where(line => line.stops(id))?.at
-    open = life[..life.find_where(line => line.stops(id)) else life.size]
+    open = life[..first_stop(lines, turns, queued, id) else life.size]
+    stop = life.get(open.size)?.at
     signs = open.filter(line => line.speech(id) is not none).map(line => line.at)
 
     found = announcements[next]

@@ -40,10 +40,28 @@ test "words that are reported after the interruption weren't heard" {
     == "cut_off(terminal) 1"
 }
 
-test "a tie goes the same way in either order of lines" {
-  expect told("{speaking}; 900 finished a; 900 flushed") == "cut_off(terminal) 1"
+test "in a tie with a flush, the order of lines matters for a finish, but not for a skip" {
+  expect told("{speaking}; 900 finished a; 900 flushed") == "completed 3"
   expect told("{speaking}; 900 flushed; 900 finished a") == "cut_off(terminal) 1"
   expect told("{speaking}; 400 flushed; 400 key skip") == "cut_off(vendor) 1"
+}
+
+test "whatever ties with the last word, only an interruption or a flush before the finish cuts it" {
+  var events = List<Text>()
+  for _ in 0..4 {
+    events.push(each("word a 3", "finished a", "flushed", "interrupted a", "started b"))
+  }
+
+  events.push("finished a")
+  before_finish = events[..events.find("finished a") else events.size]
+  is_cut = events.has("interrupted a") or before_finish.has("flushed")
+  found = history("{speaking}; 310 queued b; 900 {events.join("; 900 ")}").announcements[0]
+  expect found.verdict.outcome == if is_cut { :cut_off(:terminal) } else { :completed }
+}
+
+test "a flush cuts off an announcement that has started again, since its finish wasn't heard" {
+  again = "{overtaken}; 600 finished a; 700 finished b; 800 started a"
+  expect history("{again}; 900 flushed").announcements[0].verdict.outcome == :cut_off(:terminal)
 }
 
 test "a skip covers what the vendor was hearing and what was waiting, but nothing later" {

@@ -97,6 +97,9 @@ def sale(terminal, now):
                 leave_unknown(overtaken)
                 return now + 1
 
+    # Some terminals flush at the instant that a sale's last announcement finishes.
+    if outcome == "completed" and rng.random() < 0.5:
+        log(now, "flushed")
     leave_unknown(overtaken)
     return now
 
