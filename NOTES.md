@@ -46,6 +46,9 @@ None.
 - A word only implies a start for an announcement that was waiting. A word of an id that wasn't
   queued, of one that was dropped, or of one that goes on after a takeover starts nothing.
 - A word that ends at the very instant of the interruption isn't heard.
+- A flush doesn't interrupt an announcement whose `finished` comes before it in the merged order, even
+  at the same instant. A last `word` doesn't spare it, and an `interrupted` at that instant cuts it off
+  in either order.
 - An announcement that's interrupted after its last word is completed. Only its first interruption
   counts.
 - Words are split at any kind of space, even a no-break space within an amount.
@@ -58,12 +61,13 @@ None.
   it's unknown however it ends, even if it starts again later, and only the words heard before are
   shown as heard. After a new `started`, a word that still hasn't been heard can be talked over again.
 - If another announcement has taken over the voice, a later flush isn't blamed for the earlier one,
-  which is unknown. A flush at the very instant of the takeover cuts off both.
+  which is unknown. A flush at the very instant of the takeover cuts off both, unless one had
+  finished.
 - An announcement that was taken over has the voice again, and can be skipped or flushed, if it
   starts again or has a word after the other one has ended. But once its last word or `finished` has
   been logged, heard or not, only a new `started` gives it the voice again.
 - If an announcement starts again before it has been heard in full, its earlier end no longer keeps
-  it from going on after an alert.
+  it from going on after an alert, or from being cut off by a flush.
 - A skip at the very instant of a start is of the announcement before.
 - An id belongs to one terminal. It may be used again, and then means the newer announcement. If the
   older one hadn't ended, it's unknown, and the line is reported.

@@ -62,6 +62,12 @@ type Hearing =
   | talked_over  // A word that hadn't been heard ended while another had the voice.
   | broken       // It then went on past that word, so the log can't say what the vendor made of it.
 
+// What the log has of an announcement's end, whether or not that was heard.
+type Ending =
+  | pending
+  | last_word  // From here on, only a start gives it the voice again.
+  | finished
+
 // An announcement whose events are still being gathered.
 type Tracked {
   script: Script,
@@ -73,7 +79,7 @@ type Tracked {
   skips: List<Moment> = [],   // A skip key was pressed at these times, while it had the voice.
   overtaken: Moment? = none,  // Another took the voice from it then, and it hasn't had it since.
   is_finished: Bool = false,  // The log has its last word, whether or not that was heard.
-  is_over: Bool = false,      // It has finished, so only a start gives it the voice again.
+  ending: Ending = :pending,  // Unlike `is_finished`, this can be undone by a new start.
   hearing: Hearing = :clear,
 }
   claim @evidence.word_count == @script.words().size
@@ -86,7 +92,7 @@ type Tracked {
 type Queue {
   tracked: List<Tracked> = [],
   by_id: Map<Text, Size> = Map(),
-  cleared: Size = 0,  // The announcements before this position were ended by a flush or a restart.
+  cleared: Size = 0,  // The announcements before this position have met a flush or a restart.
   voice: Voice = Voice(),
   sequence: Size = 0,  // This counts the events so far.
 }
@@ -368,7 +374,7 @@ fn Queue.apply(edit self, action: Action, at: Stamp, skip_keys: SkipKeys) {
   match action {
     :queued(script) => @enqueue(script, at)
     :started(subject) => @start(subject.id, at)
-    :word(end) => @advance(end.id, end.number, at)
+    :word(end) => @advance(end.id, end.number, at, :last_word)
     :finished(subject) => @finish(subject.id, at)
     :interrupted(subject) => @interrupt(subject.id, at)
     :flushed => @flush(at)
@@ -405,7 +411,8 @@ fn Queue.start(edit self, id: Str, at: Stamp) {
 }
 
 // Records that the first `words` words have been spoken, which implies a start if none was logged.
-fn Queue.advance(edit self, id: Str, words: Size, at: Stamp) {
+// If that's all of them, `ending` is how the log put it.
+fn Queue.advance(edit self, id: Str, words: Size, at: Stamp, ending: Ending) {
   position = @find(id)
   word_count = @tracked[position].evidence.word_count
   if words > word_count { fail Conflict.word_out_of_range }
@@ -413,13 +420,13 @@ fn Queue.advance(edit self, id: Str, words: Size, at: Stamp) {
   // While another announcement is being spoken, a word is only a late report, and not a return.
   is_open = @tracked[position].evidence.stop is none
   implies_start = is_open and @tracked[position].evidence.began is none
-  resumes = is_open and @voice.is_free and not @tracked[position].is_over
+  resumes = is_open and @voice.is_free and @tracked[position].ending is :pending
   if implies_start or resumes { @pass_voice(position, at) }
   if words == word_count { @voice.release(position) }
 
   edit tracked = @tracked[position]
   tracked.speak(at, @sequence)
-  if words == word_count { (tracked.is_finished, tracked.is_over) = (true, true) }
+  if words == word_count { tracked.end(ending) }
   if resumes and tracked.hearing is :talked_over { tracked.hearing = :broken }
   tracked.hear(words, at.moment)
 
@@ -428,7 +435,7 @@ fn Queue.advance(edit self, id: Str, words: Size, at: Stamp) {
 
 fn Queue.finish(edit self, id: Str, at: Stamp) {
   if not @by_id.has(id) { @voice.release(none) }
-  @advance(id, @tracked[@find(id)].evidence.word_count, at)
+  @advance(id, @tracked[@find(id)].evidence.word_count, at, :finished)
 }
 
 fn Queue.pass_voice(edit self, to: Size?, at: Stamp) {
@@ -471,7 +478,7 @@ fn Tracked.is_silenced(self, at: Moment) -> Bool { @overtaken is some(since) and
 
 // A start is a new chance to hear the words that were missed, even if the log has had their end.
 fn Tracked.start_afresh(edit self) {
-  if not @is_all_spoken() { @is_over = false }
+  if not @is_all_spoken() { @ending = :pending }
   if @hearing is :talked_over { @hearing = :clear }
 }
 
@@ -498,6 +505,11 @@ fn Tracked.speak(edit self, at: Stamp, sequence: Size) {
   }
 }
 
+fn Tracked.end(edit self, ending: Ending) {
+  @is_finished = true
+  if @ending is not :finished { @ending = ending }
+}
+
 // Only the first interruption counts. It may be logged well after a takeover, or even after a
 // flush, but the sound stopped at the takeover.
 fn Tracked.interrupt(edit self, at: Stamp, sequence: Size) {
@@ -511,9 +523,13 @@ fn Tracked.interrupt(edit self, at: Stamp, sequence: Size) {
   }
 }
 
-// One that was silenced had already ended, in a way that the log hasn't shown.
 fn Tracked.flush(edit self, at: Stamp, sequence: Size) {
   if @evidence.stop is not none { return }
+
+  // It finished first. It gets no stop, since an interruption at this instant still cuts it off.
+  if @ending is :finished and @is_all_spoken() { return }
+
+  // One that was silenced had already ended, in a way that the log hasn't shown.
   if @is_silenced(at.moment) { @lose() } else { @interrupt(at, sequence) }
 }
 
