@@ -1351,3 +1351,34 @@ test "a flush that ties with the last word spares only what had finished first" 
       }
   })
 }
+
+test "a copy whose flush is missing or torn doesn't move that flush" with scenarios {
+  with_tool(() => {
+    waiting = log_text("0 queued z battery")
+    flush = log_text("5000 flushed")
+    prize = log_text("5000 queued a prize; 5000 started a; 6500 finished a")
+    write_file("day", waiting + flush + prize)
+    write_file("extract", waiting + prize)
+    write_file("torn", waiting + flush.replace(`shed"}`, "") + prize)
+
+    ranked = """
+      Prompts whose important words most often went unspoken
+      1. prize: unspoken in 0 of 1 announcement
+      """
+
+    heard = """
+      Transcript of madrid-14, 2027-01-05 (UTC+01:00)
+        09:30:05.000 nothing heard (battery z, dropped by the terminal)
+          not heard: "Batería baja"
+        09:30:05.000 "Cupón premiado con veinte euros" (prize a, completed)
+
+      """
+
+    expect run_command("--show ranking --show transcripts extract day")
+      == CommandResult { stdout: "{ranked}\n\n{heard}" }
+
+    torn = run_command("--show transcripts torn day")
+    expect (torn.exit_code, torn.stdout) == (1, heard)
+    expect torn.stderr.starts_with("heard: torn:2: ")
+  })
+}
