@@ -57,6 +57,13 @@ test "an event is the same at another offset, but not at another time" {
 
 type Few = Int where 0 <= it <= 2
 
+// Says whether the file has each event of this instant as many times as any other file does.
+fn has_all(files: [List<(Few, Few)>], file: Int, ms: Int) -> Bool {
+  files.all(other => other.all(line => {
+    line.0 != ms or files[file].count(own => own == line) >= other.count(own => own == line)
+  }))
+}
+
 test "merging agrees with a plain count, and ties keep their order" (files: [List<(Few, Few)>; 3]) {
   var entries = List<Entry>()
   for file, lines in files {
@@ -67,7 +74,9 @@ test "merging agrees with a plain count, and ties keep their order" (files: [Lis
   var expected = List<Entry>()
   for ms in 0..=2 {
     begun = [0, 1, 2].filter(file => files[file].any(line => line.0 < ms))
-    order = begun + [0, 1, 2].filter(file => not begun.has(file))
+    ties = begun + [0, 1, 2].filter(file => not begun.has(file))
+    order = ties.filter(file => has_all(files, file, ms))
+      + ties.filter(file => not has_all(files, file, ms))
     for turn, file in order {
       for position, line in files[file] {
         nth = files[file][..=position].count(other => other == line)
@@ -80,6 +89,23 @@ test "merging agrees with a plain count, and ties keep their order" (files: [Lis
   }
 
   expect merge(entries) == expected
+}
+
+data Copied { ms: Few, key: Few, is_in_copy: Bool }
+
+test "a log and a partial copy of it merge to that log, in either order" (lines: List<Copied>) {
+  for whole in 0..2 {
+    var entries = List<Entry>()
+    for file in 0..2 {
+      for line in lines.filter(line => file == whole or line.is_in_copy) {
+        entries.push(entry(file, line.ms, story.action("key {line.key}")))
+      }
+    }
+
+    alone = entries.filter(own => own.origin.file == whole).sorted_by(own => own.at.moment)
+    expect merge(entries).map(kept => (kept.at, kept.action))
+      == alone.map(own => (own.at, own.action))
+  }
 }
 
 // How a line of one terminal's log follows the line before it.
