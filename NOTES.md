@@ -25,6 +25,7 @@ None.
 12. Outcomes, blame, causes and recoveries are what they would be if each key that `--skip-key` names
     had been logged as `skip`.
 13. A word that was talked over is never shown as heard, unless its announcement starts again.
+14. Naming a log and a partial copy of it, in either order, gives the transcripts of that log alone.
 
 ## Other rules
 - A skip is a press of `skip`, or of a key that `--skip-key` names, on any terminal. Names are matched
@@ -82,9 +83,15 @@ None.
 - The start of an id that wasn't queued takes over the voice, and the end of any such id frees it.
   A word of an announcement that was dropped doesn't take the voice.
 - Blank lines and unknown fields are ignored. An unknown event is a bad line.
-- Each terminal's events are put in order of time, and ties keep the order of the files and lines.
-  But in the first instant that a file has for a terminal, it follows the files that started earlier.
-  Times are shown with the offset that the log gave them.
+- Each terminal's events are put in order of time. Times are shown with the offset that the log gave
+  them.
+- If one file has all of a terminal's events at an instant, as many times as any other file, they keep
+  that file's order, and its lines are the ones that are shown or reported. If several have, it's the
+  one that comes first in ties. If none has, the rule for ties decides.
+- For rule 12, a file that would have all of an instant's events if every skip were logged as `skip`
+  also gives their order, where the rule for ties would order the events other than skips differently.
+- Ties keep the order of the files and lines. But in the first instant that a file has for a terminal,
+  it follows the files that started earlier.
 - An event that's in two files counts once, even if it really happened twice in that instant. Twice
   in one file, it counts twice, even if another file has it only once. Its offset and the order of
   its labels don't make it another event. Presses of differently named keys are different events,

@@ -101,7 +101,7 @@ spec fn accounts_for(history: History, entries: [Entry]) -> Bool {
 fn history_of(take entries: List<Entry>, settings: Settings) -> History {
   claim accounts_for(result, old entries)
 
-  replay.replay(merge.merge(entries), settings)
+  replay.replay(merge.merge(entries, settings.skip_keys), settings)
 }
 
 pub fn Logbook.reconstruct(take self, settings: Settings) -> Findings {

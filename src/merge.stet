@@ -1,5 +1,5 @@
 // Merges one terminal's events from all the logs.
-import ./log { Action, Entry, Name, Press, Script, Subject, WordEnd, WordNumbers }
+import ./log { Action, Entry, Name, Press, Script, SkipKeys, Subject, WordEnd, WordNumbers }
 
 // These count how often something happened at one time, by all the files and by just one.
 pub spec fn times(entries: [Entry], at: Moment, action: Action) -> Int {
@@ -13,7 +13,7 @@ pub spec fn times_in(entries: [Entry], file: Int, at: Moment, action: Action) ->
 }
 
 // Puts the events in order of time, and leaves out the copies.
-pub fn merge(take entries: List<Entry>) -> List<Entry> {
+pub fn merge(take entries: List<Entry>, skip_keys: SkipKeys) -> List<Entry> {
   claim every j in 0..result.size {
     every i in 0..j { result[i].at.moment <= result[j].at.moment }
   }
@@ -44,7 +44,7 @@ pub fn merge(take entries: List<Entry>) -> List<Entry> {
 
     rest = sorted[start..]
     instant = rest[..rest.find_where(entry => entry.at.moment != rest[0].at.moment) else rest.size]
-    if instant.all(entry => entry.origin.file == instant[0].origin.file) {
+    if is_from_one_file(instant) {
       prove every entry in original {
         times(instant, entry.at.moment, entry.action)
           >= times_in(instant, entry.origin.file, entry.at.moment, entry.action)
@@ -52,7 +52,7 @@ pub fn merge(take entries: List<Entry>) -> List<Entry> {
 
       merged.extend(instant)
     } else {
-      kept = without_copies(instant)
+      kept = merge_instant(instant, skip_keys)
       prove every entry in original {
         times(kept, entry.at.moment, entry.action)
           >= times_in(instant, entry.origin.file, entry.at.moment, entry.action)
@@ -110,6 +110,56 @@ spec fn count_in(entries: [Entry], file: Int, action: Action) -> Int {
 
 spec fn count_all(entries: [Entry], action: Action) -> Int {
   entries.count(entry => entry.action == action)
+}
+
+fn is_from_one_file(entries: [Entry]) -> Bool {
+  entries.all(entry => entry.origin.file == entries[0].origin.file)
+}
+
+// Only a file that has all of an instant's events shows their order, so it outranks the others.
+fn merge_instant(instant: [Entry], skip_keys: SkipKeys) -> List<Entry> {
+  claim every entry in result {
+    any original in instant { identical(entry, original) }
+  }
+
+  claim every entry in instant {
+    count_all(result, entry.action) >= count_in(instant, entry.origin.file, entry.action)
+  }
+
+  by_ties = without_copies(instant)
+  if is_from_one_file(by_ties) { return by_ties }
+
+  // A skip's name mustn't change an outcome. So a file that has a skip under another name counts as
+  // whole too, though only where that changes the order of the other events.
+  whole = first_whole_file(logged_as_skip(instant, skip_keys)) else return by_ties
+  by_whole = without_copies(instant.sorted_by(entry => entry.origin.file != whole))
+  if is_from_one_file(by_whole) { return by_whole }
+  is_reordered = all_but_skips(by_whole, skip_keys) != all_but_skips(by_ties, skip_keys)
+  if is_reordered { by_whole } else { by_ties }
+}
+
+fn logged_as_skip(take entries: List<Entry>, skip_keys: SkipKeys) -> List<Entry> {
+  for edit entry in entries {
+    if edit entry.action is :key(press) and press.is_skip(skip_keys) { press.key = "skip" }
+  }
+
+  entries
+}
+
+fn all_but_skips(entries: [Entry], skip_keys: SkipKeys) -> List<Action> {
+  entries.filter_map(entry => {
+    if entry.action is :key(press) and press.is_skip(skip_keys) { none } else { entry.action }
+  })
+}
+
+// Returns the first file that has each event as often as any other. A file's entries are together.
+fn first_whole_file(instant: [Entry]) -> Size? {
+  event_count = without_copies(instant).size
+  for own in instant.chunks_by(entry => entry.origin.file) {
+    if own.size == event_count { return own[0].origin.file }
+  }
+
+  none
 }
 
 // Logs that were exported twice overlap, and a key press in both mustn't count as two. So an event

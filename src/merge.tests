@@ -34,10 +34,15 @@ fn entry(file: Size, ms: Int, action: Action) -> Entry {
   Entry { at: Stamp { moment: story.ms(ms), offset: 0 }, action, origin: Origin { file, line: 1 } }
 }
 
+// Merges the events of a fleet's only terminal.
+fn merge_alone(entries: [Entry], skip_keys: [Text] = []) -> List<Entry> {
+  merge(entries, Set.of(skip_keys))
+}
+
 test "two events at one instant in two files count as one only if they're the same" {
   for first in events {
     for second in events {
-      expect merge([entry(0, 5, first), entry(1, 5, second)]).map(kept => kept.action)
+      expect merge_alone([entry(0, 5, first), entry(1, 5, second)]).map(kept => kept.action)
         == if first == second { [first] } else { [first, second] }
     }
   }
@@ -45,14 +50,33 @@ test "two events at one instant in two files count as one only if they're the sa
 
 test "a log that breaks off within an instant doesn't hide the rest of it" {
   files = each([0, 1, 1], [0, 0, 1])
-  expect merge(files.map(file => entry(file, 5, story.action("key repeat")))).size == 2
+  expect merge_alone(files.map(file => entry(file, 5, story.action("key repeat")))).size == 2
 }
 
 test "an event is the same at another offset, but not at another time" {
   first = entry(0, 5, :flushed)
   second = entry(1, 5, :flushed)
-  expect merge([first, Entry { ..second, at: Stamp { ..second.at, offset: 60 } }]) == [first]
-  expect merge([first, entry(1, 6, :flushed)]).size == 2
+  expect merge_alone([first, Entry { ..second, at: Stamp { ..second.at, offset: 60 } }]) == [first]
+  expect merge_alone([first, entry(1, 6, :flushed)]).size == 2
+}
+
+// Merges two files' events at one instant, and checks their order.
+fn expect_order(files: [Str], skip_keys: [Text], expected: Str) {
+  var entries = List<Entry>()
+  for file, lines in files {
+    for line in lines.split(';') { entries.push(entry(file, 5, story.action(line))) }
+  }
+
+  expect merge_alone(entries, skip_keys).map(kept => kept.action)
+    == expected.split(';').map(line => story.action(line))
+}
+
+test "a file that has a skip under another name still gives the order of the other events" {
+  files = ["key next; queued a", "key skip; flushed; queued a"]
+  expect_order(files, [], "key next; queued a; key skip; flushed")
+  expect_order(files, ["next"], "key skip; flushed; queued a; key next")
+  expect_order(["key next", "key skip; flushed"], ["next"], "key next; key skip; flushed")
+  expect_order(["key next", "key skip; key next"], ["next"], "key skip; key next")
 }
 
 type Few = Int where 0 <= it <= 2
@@ -88,7 +112,7 @@ test "merging agrees with a plain count, and ties keep their order" (files: [Lis
     }
   }
 
-  expect merge(entries) == expected
+  expect merge_alone(entries) == expected
 }
 
 data Copied { ms: Few, key: Few, is_in_copy: Bool }
@@ -103,7 +127,7 @@ test "a log and a partial copy of it merge to that log, in either order" (lines:
     }
 
     alone = entries.filter(own => own.origin.file == whole).sorted_by(own => own.at.moment)
-    expect merge(entries).map(kept => (kept.at, kept.action))
+    expect merge_alone(entries).map(kept => (kept.at, kept.action))
       == alone.map(own => (own.at, own.action))
   }
 }
@@ -139,7 +163,7 @@ test "a log that's cut into files comes back in order, however they overlap or a
     }
   }
 
-  expect merge(entries).map(kept => kept.action) == whole.map(line => line.action)
+  expect merge_alone(entries).map(kept => kept.action) == whole.map(line => line.action)
 }
 
 test "a stuck clock doesn't make merging slow" {
@@ -148,7 +172,7 @@ test "a stuck clock doesn't make merging slow" {
     for n in 0..20_000 { entries.push(entry(file, 0, story.action("started a{n}"))) }
   }
 
-  expect merge(entries).size == 20_000
+  expect merge_alone(entries).size == 20_000
 }
 
 test "a stuck clock and a stuck id don't make merging slow" {
@@ -159,5 +183,5 @@ test "a stuck clock and a stuck id don't make merging slow" {
     }
   }
 
-  expect merge(entries).size == 60_000
+  expect merge_alone(entries).size == 60_000
 }
