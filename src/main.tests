@@ -1382,3 +1382,23 @@ test "a copy whose flush is missing or torn doesn't move that flush" with scenar
     expect torn.stderr.starts_with("heard: torn:2: ")
   })
 }
+
+test "a fleet's older file goes first, though it started on another terminal" with scenarios {
+  with_tool(() => {
+    write_file("older", log_text("-3600000 key scan", "sevilla-3") + log_text("0 flushed"))
+    write_file("newer", log_text("0 queued a prize; 0 started a; 1500 finished a"))
+    expect run_command("--show ranking --show transcripts newer older") == CommandResult {
+      stdout: """
+        Prompts whose important words most often went unspoken
+        1. prize: unspoken in 0 of 1 announcement
+
+        Transcript of madrid-14, 2027-01-05 (UTC+01:00)
+          09:30:00.000 "Cupón premiado con veinte euros" (prize a, completed)
+
+        Transcript of sevilla-3, 2027-01-05 (UTC+01:00)
+          08:30:00.000 key scan
+
+        """,
+    }
+  })
+}
