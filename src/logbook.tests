@@ -1,3 +1,4 @@
+import random
 import ./story
 
 type Few = Int where 0 <= it <= 2
@@ -41,4 +42,79 @@ test "a good line is reported exactly when its terminal's clock went back in its
 
   findings = book.reconstruct(story.settings)
   expect findings.problems.map(problem => problem.origin) == expected
+}
+
+// A line of a fleet's log. No two have the same key, so the keys show the merged order.
+data Pressed { terminal: Few, ms: Int, key: Text, is_torn: Bool = false }
+
+fn merged_keys(files: [List<Pressed>]) -> List<Text> {
+  var book = Logbook()
+  for file, lines in files {
+    for position, line in lines {
+      text = story.log_text("{line.ms} key {line.key}", "T{line.terminal}")
+      end = if line.is_torn { text.size - 2 } else { text.size }
+      book.add_line(text[..end], Origin { file, line: position + 1 })
+    }
+  }
+
+  terminals = book.reconstruct(story.settings).terminals
+  terminals.flat_map(terminal => terminal.history.keys.map(key => "{key.press.key}"))
+}
+
+// How a line of a fleet's log follows the line before it.
+data Step { terminal: Few, is_tie: Bool, starts_file: Bool }
+
+test "a fleet's log that's cut into files comes back in order, however they overlap or are named" (
+  steps: List<Step>,
+  overlap: Few,
+  seed: u64,
+) {
+  var whole: List<Pressed> = [Pressed { terminal: 0, ms: 0, key: "0" }]
+  var starts: List<Size> = [0], ms = 0
+  for step in steps {
+    if not step.is_tie { ms += 1 }
+
+    // Of two files that start at one instant, only the command line says which is older.
+    if step.starts_file and ms > whole[starts[starts.size - 1]].ms { starts.push(whole.size) }
+    whole.push(Pressed { terminal: step.terminal, ms, key: "{whole.size}" })
+  }
+
+  var pieces = List.filled_by(starts.size, i => {
+    end = starts.get(i + 1) else whole.size
+    copy whole[starts[i]..min(end + overlap, whole.size)]
+  })
+
+  var rng = random.new(seed)
+  rng.shuffle(edit pieces)
+  expect merged_keys(pieces) == whole.sorted_by(line => line.terminal).map(line => line.key)
+}
+
+test "ties go by earlier events for the terminal, then by the files' starts, and then as named" (
+  drawn: [List<(Few, Few, Bool)>; 3],
+) {
+  files = List.filled_by(3, file => List.filled_by(drawn[file].size, line => {
+    (terminal, ms, is_torn) = drawn[file][line]
+    Pressed { terminal, ms, key: "{file}.{line}", is_torn }
+  }))
+
+  well_formed = files.map(lines => lines.filter(line => not line.is_torn))
+  var expected = List<Text>()
+  for terminal in 0..=2 {
+    for ms in 0..=2 {
+      var begun = List<List<Pressed>>(), others = List<List<Pressed>>()
+      for lines in well_formed {
+        has_begun = lines.any(line => line.terminal == terminal and line.ms < ms)
+        if has_begun { begun.push(lines) } else { others.push(lines) }
+      }
+
+      others.sort_by(lines => lines.map(line => line.ms).min() else 0)
+      for lines in begun + others {
+        for line in lines {
+          if line.terminal == terminal and line.ms == ms { expected.push(line.key) }
+        }
+      }
+    }
+  }
+
+  expect merged_keys(files) == expected
 }
