@@ -90,8 +90,9 @@ None.
   one that comes first in ties. If none has, the rule for ties decides.
 - For rule 12, a file that would have all of an instant's events if every skip were logged as `skip`
   also gives their order, where the rule for ties would order the events other than skips differently.
-- Ties keep the order of the files and lines. But in the first instant that a file has for a terminal,
-  it follows the files that started earlier.
+- In a tie, the files with earlier events for that terminal come first, as they were named. The others
+  follow in order of their starts, and then as they were named. Each file's lines keep their order. A
+  file starts at the earliest time of its well-formed lines, on any terminal.
 - An event that's in two files counts once, even if it really happened twice in that instant. Twice
   in one file, it counts twice, even if another file has it only once. Its offset and the order of
   its labels don't make it another event. Presses of differently named keys are different events,

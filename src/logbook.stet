@@ -1,6 +1,6 @@
 // Gathers the lines of all the logs, and files their events by terminal.
 import ./log { Entry, Origin, Problem }
-import ./merge
+import ./merge { Starts }
 import ./replay { Announcement, History, Settings }
 
 pub type Logbook { entries: Map<Text, List<Entry>>, problems: List<Problem> }
@@ -98,10 +98,10 @@ spec fn accounts_for(history: History, entries: [Entry]) -> Bool {
   }
 }
 
-fn history_of(take entries: List<Entry>, settings: Settings) -> History {
+fn history_of(take entries: List<Entry>, file_starts: Starts, settings: Settings) -> History {
   claim accounts_for(result, old entries)
 
-  replay.replay(merge.merge(entries, settings.skip_keys), settings)
+  replay.replay(merge.merge(entries, file_starts, settings.skip_keys), settings)
 }
 
 pub fn Logbook.reconstruct(take self, settings: Settings) -> Findings {
@@ -119,9 +119,12 @@ pub fn Logbook.reconstruct(take self, settings: Settings) -> Findings {
     every problem in terminal.history.problems { result.problems.has(problem) }
   }
 
+  var file_starts = Starts()
+  for _, entries in @entries { file_starts.add(entries) }
+
   var terminals = List<Terminal>(), problems = take @problems
   for name, entries in take @entries {
-    history = history_of(entries, settings)
+    history = history_of(entries, file_starts, settings)
     problems.extend(history.problems)
     terminals.push(Terminal { name, history })
   }

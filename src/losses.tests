@@ -214,7 +214,8 @@ fn logged_as_skip(take entries: List<Entry>, named: [Text]) -> List<Entry> {
 
 // Two presses can become copies of each other once they're renamed, which shifts each `sequence`.
 fn analyzed(entries: List<Entry>, settings: Settings) -> List<Announcement> {
-  history = replay.replay(merge.merge(entries, settings.skip_keys), settings)
+  merged = merge.merge(entries, merge.Starts(entries), settings.skip_keys)
+  history = replay.replay(merged, settings)
   history.announcements.map(announcement => Announcement { ..announcement, sequence: 0 })
 }
 

@@ -12,8 +12,28 @@ pub spec fn times_in(entries: [Entry], file: Int, at: Moment, action: Action) ->
   )
 }
 
-// Puts the events in order of time, and leaves out the copies.
-pub fn merge(take entries: List<Entry>, skip_keys: SkipKeys) -> List<Entry> {
+// The time of each file's earliest event, among those that have been added.
+pub type Starts { by_file: Map<Size, Moment> = Map() }
+
+pub fn Starts.new(entries: [Entry] = []) -> Starts {
+  var starts = Starts {}
+  starts.add(entries)
+  starts
+}
+
+pub fn Starts.add(edit self, entries: [Entry]) {
+  for entry in entries {
+    edit start = @by_file.get_or_insert(entry.origin.file, entry.at.moment)
+    start = min(start, entry.at.moment)
+  }
+}
+
+fn Starts.of_file(self, file: Size) -> Moment {
+  @by_file.get(file) else panic("every file that's merged has been added")
+}
+
+// Puts the events in order of time, and leaves out the copies. `file_starts` covers all terminals.
+pub fn merge(take entries: List<Entry>, file_starts: Starts, skip_keys: SkipKeys) -> List<Entry> {
   claim every j in 0..result.size {
     every i in 0..j { result[i].at.moment <= result[j].at.moment }
   }
@@ -29,7 +49,7 @@ pub fn merge(take entries: List<Entry>, skip_keys: SkipKeys) -> List<Entry> {
   }
 
   spec original = entries
-  sorted = in_time_order(entries)
+  sorted = in_time_order(entries, file_starts)
   var merged = List<Entry>()
   var start: Size = 0
   while start < sorted.size {
@@ -69,17 +89,17 @@ pub fn merge(take entries: List<Entry>, skip_keys: SkipKeys) -> List<Entry> {
   merged
 }
 
-// Ties keep the order of the files and lines. But a file may start partway through an instant, so
-// in its first instant it follows the files that started earlier.
-fn in_time_order(take entries: List<Entry>) -> List<Entry> {
-  var starts = Map<Size, Moment>()
-  for entry in entries {
-    edit start = starts.get_or_insert(entry.origin.file, entry.at.moment)
-    start = min(start, entry.at.moment)
-  }
-
+// A file may start partway through an instant. So in a tie, the files with earlier events for this
+// terminal come first, and the others follow in order of their starts. Apart from that, the files
+// and lines keep their order.
+fn in_time_order(take entries: List<Entry>, file_starts: Starts) -> List<Entry> {
+  starts_here = Starts(entries)
   var sorted = entries
-  sorted.sort_by(entry => (entry.at.moment, starts.get(entry.origin.file) == entry.at.moment))
+  sorted.sort_by(entry => {
+    (at, file) = (entry.at.moment, entry.origin.file)
+    if starts_here.of_file(file) < at { (at, 0, at) } else { (at, 1, file_starts.of_file(file)) }
+  })
+
   sorted
 }
 
