@@ -87,7 +87,7 @@ type Tracked {
   claim if @wait is some(wait) {
     @evidence.began is some(began) and wait == began - @evidence.queued
   }
-  claim if @overtaken is not none { @evidence.began is not none }
+  claim if @overtaken is not none or @hearing is not :clear { @evidence.began is not none }
 
 type Queue {
   tracked: List<Tracked> = [],
@@ -360,6 +360,23 @@ fn Queue.apply(edit self, action: Action, at: Stamp, skip_keys: SkipKeys) {
   claim every position, earlier in old @tracked { @tracked[position].follows(earlier, action, at) }
   claim every fresh in @tracked[old @tracked.size..] {
     fresh.is_backed_by([]) and fresh.evidence.queued == at.moment
+  }
+
+  // Once a word is talked over, no event makes it heard, until its announcement starts again.
+  claim every position, earlier in old @tracked {
+    if earlier.hearing is not :clear and not starts(action, earlier.script.id) {
+      @tracked[position].hearing is not :clear
+        and @tracked[position].evidence.progress == earlier.evidence.progress
+    }
+  }
+
+  // Only its own start gives the voice to an announcement that has begun and ended.
+  claim every position, earlier in old @tracked {
+    if earlier.evidence.began is not none
+        and earlier.ending is not :pending
+        and @voice.holder == position {
+      (old @voice).holder == position or starts(action, earlier.script.id)
+    }
   }
 
   // Unless there's a conflict, a word is only accepted between its id's start and its next queuing.
