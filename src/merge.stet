@@ -132,30 +132,47 @@ spec fn count_all(entries: [Entry], action: Action) -> Int {
   entries.count(entry => entry.action == action)
 }
 
+// Nothing is made up, and each event is kept at least as many times as any one file has it.
+spec fn keeps_all(kept: [Entry], instant: [Entry]) -> Bool {
+  (every entry in kept {
+    any original in instant { identical(entry, original) }
+  })
+    and every entry in instant {
+      count_all(kept, entry.action) >= count_in(instant, entry.origin.file, entry.action)
+    }
+}
+
 fn is_from_one_file(entries: [Entry]) -> Bool {
   entries.all(entry => entry.origin.file == entries[0].origin.file)
 }
 
 // Only a file that has all of an instant's events shows their order, so it outranks the others.
 fn merge_instant(instant: [Entry], skip_keys: SkipKeys) -> List<Entry> {
-  claim every entry in result {
-    any original in instant { identical(entry, original) }
-  }
-
-  claim every entry in instant {
-    count_all(result, entry.action) >= count_in(instant, entry.origin.file, entry.action)
-  }
+  claim keeps_all(result, instant)
 
   by_ties = without_copies(instant)
   if is_from_one_file(by_ties) { return by_ties }
+  if led_by_whole_file(instant, by_ties.size) is some(merged) { return merged }
 
   // A skip's name mustn't change an outcome. So a file that has a skip under another name counts as
   // whole too, though only where that changes the order of the other events.
-  whole = first_whole_file(logged_as_skip(instant, skip_keys)) else return by_ties
-  by_whole = without_copies(instant.sorted_by(entry => entry.origin.file != whole))
-  if is_from_one_file(by_whole) { return by_whole }
+  event_count = without_copies(logged_as_skip(instant, skip_keys)).size
+  by_whole = led_by_whole_file(instant, event_count) else return by_ties
   is_reordered = all_but_skips(by_whole, skip_keys) != all_but_skips(by_ties, skip_keys)
   if is_reordered { by_whole } else { by_ties }
+}
+
+// Merges an instant in the order of the first file that has all `event_count` of its events, if one
+// has. Each file's entries have to be together.
+fn led_by_whole_file(instant: [Entry], event_count: Size) -> List<Entry>? {
+  claim if result is some(kept) { keeps_all(kept, instant) }
+
+  for own in instant.chunks_by(entry => entry.origin.file) {
+    if own.size < event_count { continue }
+    return without_copies(instant.sorted_by(entry => entry.origin.file != own[0].origin.file))
+  }
+
+  none
 }
 
 fn logged_as_skip(take entries: List<Entry>, skip_keys: SkipKeys) -> List<Entry> {
@@ -170,16 +187,6 @@ fn all_but_skips(entries: [Entry], skip_keys: SkipKeys) -> List<Action> {
   entries.filter_map(entry => {
     if entry.action is :key(press) and press.is_skip(skip_keys) { none } else { entry.action }
   })
-}
-
-// Returns the first file that has each event as often as any other. A file's entries are together.
-fn first_whole_file(instant: [Entry]) -> Size? {
-  event_count = without_copies(instant).size
-  for own in instant.chunks_by(entry => entry.origin.file) {
-    if own.size == event_count { return own[0].origin.file }
-  }
-
-  none
 }
 
 // Logs that were exported twice overlap, and a key press in both mustn't count as two. So an event
