@@ -119,9 +119,9 @@ def shift(terminal):
         now += rng.randint(20_001, 60_000)
 
 
-def show(section):
+def show(section, copies=()):
     options = ["--show", section, "--skip-key", "next", "--skip-key", "mute"]
-    command = [os.environ["PROGRAM"], *options, "late.jsonl", "early.jsonl"]
+    command = [os.environ["PROGRAM"], *options, *copies, "late.jsonl", "early.jsonl"]
     return subprocess.run(command, check=True, stdout=subprocess.PIPE, encoding="utf-8").stdout
 
 
@@ -149,11 +149,16 @@ counted = [(name, number(n)) for name, n in re.findall(r"^  (.+): (.+)$", summar
 assert counted == [(name, outcomes[name]) for name in OUTCOMES]
 assert f"Of these, {sum(is_late for *_, is_late in truth.values()):,} started late." in summary
 
+transcripts = show("transcripts")
 told = re.findall(
-    r'^  \S+ (?:"(.*)"|nothing \w+) \((\w+) (\w+), ([^,]+?)(, late .*)?\)$', show("transcripts"), re.M
+    r'^  \S+ (?:"(.*)"|nothing \w+) \((\w+) (\w+), ([^,]+?)(, late .*)?\)$', transcripts, re.M
 )
 assert len(told) == len(truth)
 assert {id: (prompt, end, said.split(), bool(late)) for said, prompt, id, end, late in told} == truth
+
+with open("early.jsonl") as early, open("extract.jsonl", "w") as extract:
+    extract.writelines(line for line in early if rng.random() < 0.5)
+assert show("transcripts", ["extract.jsonl"]) == transcripts
 
 totals, losses = collections.Counter(), collections.Counter()
 for prompt, outcome, heard, _ in truth.values():
