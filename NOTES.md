@@ -1,7 +1,11 @@
 # Notes
 
 ## Open questions about the spec
-None.
+- **How much does a second `started` undo?** For now, it lets words that were talked over be heard,
+  and cancels an end that wasn't heard, so a later flush can still cut the announcement off. But one
+  that had already gone on past a talked-over word stays unknown. Such a line is always reported.
+- **Should rule 12 outrank the rule for ties?** They clash where two files have differently named
+  skips at one instant, and one file has all the other events. For now, rule 12 is kept.
 
 ## Rules that must always hold
 1. A word is never shown as heard unless the log says that it finished before the interruption.

@@ -1,4 +1,5 @@
 # Reviews
+Each review describes the commit that it names. Of their bugs, 2 and 6 are still open.
 
 ## 2027-01-08, of 604eec8
 Two bugs were found, and neither is fixed.
