@@ -56,17 +56,21 @@ pub type History {
   claim in_order(@keys)
   claim every announcement in @announcements { losses.agrees_with_ranking(announcement) }
 
-// What other announcements have done to one's words.
-type Hearing =
-  | clear
-  | talked_over  // A word that hadn't been heard ended while another had the voice.
-  | broken       // It then went on past that word, so the log can't say what the vendor made of it.
-
-// What the log has of an announcement's end, whether or not that was heard.
-type Ending =
+// What the log has said of an announcement's end, whether or not that could be heard.
+type End =
   | pending
   | last_word  // From here on, only a start gives it the voice again.
-  | finished
+  | finished   // Besides that, a flush spares it if all its words were audible.
+  | undone     // It started again since, so it can go on, but its id is free to be used again.
+
+// Whether the words that the log goes on to report could be heard.
+type Hearing =
+  | clear
+  | talked_over  // A word that hadn't been audible ended while another had the voice.
+  | broken       // It then went on past that word, so the log can't say what the vendor made of it.
+
+// How far a line of the log says that an announcement has been spoken.
+type Spoken = word(Size) | finished
 
 // An announcement whose events are still being gathered.
 type Tracked {
@@ -78,8 +82,7 @@ type Tracked {
   wait: Duration? = none,     // This stays none if the log doesn't have the start.
   skips: List<Moment> = [],   // A skip key was pressed at these times, while it had the voice.
   overtaken: Moment? = none,  // Another took the voice from it then, and it hasn't had it since.
-  is_finished: Bool = false,  // The log has its last word, whether or not that was heard.
-  ending: Ending = :pending,  // Unlike `is_finished`, this can be undone by a new start.
+  end: End = :pending,
   hearing: Hearing = :clear,
 }
   claim @evidence.word_count == @script.words().size
@@ -373,7 +376,7 @@ fn Queue.apply(edit self, action: Action, at: Stamp, skip_keys: SkipKeys) {
   // Only its own start gives the voice to an announcement that has begun and ended.
   claim every position, earlier in old @tracked {
     if earlier.evidence.began is not none
-        and earlier.ending is not :pending
+        and earlier.end is :last_word | :finished
         and @voice.holder == position {
       (old @voice).holder == position or starts(action, earlier.script.id)
     }
@@ -391,7 +394,7 @@ fn Queue.apply(edit self, action: Action, at: Stamp, skip_keys: SkipKeys) {
   match action {
     :queued(script) => @enqueue(script, at)
     :started(subject) => @start(subject.id, at)
-    :word(end) => @advance(end.id, end.number, at, :last_word)
+    :word(end) => @advance(end.id, :word(end.number), at)
     :finished(subject) => @finish(subject.id, at)
     :interrupted(subject) => @interrupt(subject.id, at)
     :flushed => @flush(at)
@@ -408,51 +411,36 @@ fn Queue.enqueue(edit self, script: Script, at: Stamp) {
   @by_id[script.id] = @tracked.size
   evidence = Evidence { word_count: script.words().size, queued: at.moment }
   @tracked.push(Tracked { script, evidence, at, sequence: @sequence, last_sign: at.moment })
-
-  if earlier is some(position) {
-    edit replaced = @tracked[position]
-    had_ended = replaced.has_ended()
-    replaced.lose()
-    if not had_ended { fail Conflict.queued_twice }
-  }
+  if earlier is some(position) { @tracked[position].give_up_id() }
 }
 
 fn Queue.start(edit self, id: Str, at: Stamp) {
   @pass_voice(@by_id.get(id), at)  // Even an announcement that isn't known takes over the voice.
-  edit tracked = @tracked[@find(id)]
-  is_again = tracked.evidence.began is not none
-  tracked.start_afresh()
-  tracked.speak(at, @sequence)
-  if is_again { fail Conflict.started_twice }
-  if tracked.evidence.stop is none { tracked.wait = at.moment - tracked.evidence.queued }
+  @tracked[@find(id)].start(at, @sequence)
 }
 
-// Records that the first `words` words have been spoken, which implies a start if none was logged.
-// If that's all of them, `ending` is how the log put it.
-fn Queue.advance(edit self, id: Str, words: Size, at: Stamp, ending: Ending) {
+// A word or a finish implies a start, if none was logged.
+fn Queue.advance(edit self, id: Str, spoken: Spoken, at: Stamp) {
   position = @find(id)
   word_count = @tracked[position].evidence.word_count
+  words = @tracked[position].words_in(spoken)
   if words > word_count { fail Conflict.word_out_of_range }
 
   // While another announcement is being spoken, a word is only a late report, and not a return.
-  is_open = @tracked[position].evidence.stop is none
-  implies_start = is_open and @tracked[position].evidence.began is none
-  resumes = is_open and @voice.is_free and @tracked[position].ending is :pending
+  implies_start = @tracked[position].is_waiting()
+  resumes = @voice.is_free and @tracked[position].can_resume()
   if implies_start or resumes { @pass_voice(position, at) }
   if words == word_count { @voice.release(position) }
 
   edit tracked = @tracked[position]
-  tracked.speak(at, @sequence)
-  if words == word_count { tracked.end(ending) }
-  if resumes and tracked.hearing is :talked_over { tracked.hearing = :broken }
-  tracked.hear(words, at.moment)
-
+  if resumes { tracked.resume() }
+  tracked.advance(spoken, at, @sequence)
   if implies_start { fail Conflict.never_started }
 }
 
 fn Queue.finish(edit self, id: Str, at: Stamp) {
   if not @by_id.has(id) { @voice.release(none) }
-  @advance(id, @tracked[@find(id)].evidence.word_count, at, :finished)
+  @advance(id, :finished, at)
 }
 
 fn Queue.pass_voice(edit self, to: Size?, at: Stamp) {
@@ -484,29 +472,65 @@ fn Queue.restart(edit self) {
   @by_id = Map()
 }
 
-fn Tracked.words_spoken(self) -> Size { @evidence.progress.last()?.words else 0 }
-
-fn Tracked.is_all_spoken(self) -> Bool { @words_spoken() >= @evidence.word_count }
-
-fn Tracked.has_ended(self) -> Bool { @evidence.stop is not none or @is_finished }
-
-// One announcement often ends at the very instant that the next begins, so that instant is shared.
-fn Tracked.is_silenced(self, at: Moment) -> Bool { @overtaken is some(since) and since < at }
-
-// A start is a new chance to hear the words that were missed, even if the log has had their end.
+// A start is a new chance to hear what was missed. It undoes an end that couldn't be heard, and a
+// talking-over that the announcement hasn't gone on past.
 fn Tracked.start_afresh(edit self) {
-  if not @is_all_spoken() { @ending = :pending }
+  if @end is not :pending and not @is_all_audible() { @end = :undone }
   if @hearing is :talked_over { @hearing = :clear }
+}
+
+// Records what the line says, and then how much of that could be heard.
+fn Tracked.advance(edit self, spoken: Spoken, at: Stamp, sequence: Size) {
+  @speak(at, sequence)
+  @end = match spoken {
+    :finished => :finished
+    :word(number) if number == @evidence.word_count and @end is not :finished => :last_word
+    :word(_) => @end
+  }
+
+  @hear(@words_in(spoken), at.moment)
 }
 
 // Progress stands for all the words up to it, so there can be none past one that was talked over.
 fn Tracked.hear(edit self, words: Size, at: Moment) {
-  if words <= @words_spoken() or @hearing is not :clear or @evidence.stop is some(:lost) { return }
+  if words <= @words_audible() or @hearing is not :clear or @evidence.stop is some(:lost) { return }
   if @is_silenced(at) {
     @hearing = :talked_over
   } else {
     @evidence.progress.push(Progress { at, words })
   }
+}
+
+// It has the voice back without a new start.
+fn Tracked.resume(edit self) {
+  if @hearing is :talked_over { @hearing = :broken }
+}
+
+fn Tracked.can_resume(self) -> Bool { @evidence.stop is none and @end is :pending | :undone }
+
+fn Tracked.is_waiting(self) -> Bool { @evidence.stop is none and @evidence.began is none }
+
+fn Tracked.words_in(self, spoken: Spoken) -> Size {
+  match spoken {
+    :word(number) => number
+    :finished => @evidence.word_count
+  }
+}
+
+// These words weren't talked over. They were heard too, unless an interruption came first.
+fn Tracked.words_audible(self) -> Size { @evidence.progress.last()?.words else 0 }
+
+fn Tracked.is_all_audible(self) -> Bool { @words_audible() >= @evidence.word_count }
+
+// One announcement often ends at the very instant that the next begins, so that instant is shared.
+fn Tracked.is_silenced(self, at: Moment) -> Bool { @overtaken is some(since) and since < at }
+
+fn Tracked.start(edit self, at: Stamp, sequence: Size) {
+  is_again = @evidence.began is not none
+  @start_afresh()
+  @speak(at, sequence)
+  if is_again { fail Conflict.started_twice }
+  if @evidence.stop is none { @wait = at.moment - @evidence.queued }
 }
 
 fn Tracked.speak(edit self, at: Stamp, sequence: Size) {
@@ -522,9 +546,11 @@ fn Tracked.speak(edit self, at: Stamp, sequence: Size) {
   }
 }
 
-fn Tracked.end(edit self, ending: Ending) {
-  @is_finished = true
-  if @ending is not :finished { @ending = ending }
+// Its id has been queued again, so no later event can be about it.
+fn Tracked.give_up_id(edit self) {
+  is_unended = @evidence.stop is none and @end is :pending
+  @lose()
+  if is_unended { fail Conflict.queued_twice }
 }
 
 // Only the first interruption counts. It may be logged well after a takeover, or even after a
@@ -532,7 +558,7 @@ fn Tracked.end(edit self, ending: Ending) {
 fn Tracked.interrupt(edit self, at: Stamp, sequence: Size) {
   if @hearing is :broken {
     @lose()
-  } else if @overtaken is some(since) and not @is_all_spoken() {
+  } else if @overtaken is some(since) and not @is_all_audible() {
     @evidence.stop = :interrupted(since)
   } else if @evidence.stop is none {
     @evidence.stop = :interrupted(at.moment)
@@ -544,7 +570,7 @@ fn Tracked.flush(edit self, at: Stamp, sequence: Size) {
   if @evidence.stop is not none { return }
 
   // It finished first. It gets no stop, since an interruption at this instant still cuts it off.
-  if @ending is :finished and @is_all_spoken() { return }
+  if @end is :finished and @is_all_audible() { return }
 
   // One that was silenced had already ended, in a way that the log hasn't shown.
   if @is_silenced(at.moment) { @lose() } else { @interrupt(at, sequence) }

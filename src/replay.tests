@@ -241,6 +241,11 @@ test "an id can be used again once its announcement has ended" {
   expect told("{overtaken}; 600 finished a; 700 queued a") == "unknown 1; unknown 0; unknown 0"
 }
 
+test "an id can still be used again after a second start has undone its end" {
+  expect told("{overtaken}; 600 {each("word a 3", "finished a")}; 700 started a; 800 queued a")
+    == "unknown 1; unknown 0; unknown 0; line 7: announcement a starts again without being queued again"
+}
+
 test "events that contradict the log are reported" {
   expect told("0 started z") == "line 1: announcement z wasn't queued earlier in the log"
   expect told("{speaking}; 400 word a 4")
