@@ -1,5 +1,5 @@
 // Explains each loss, which is an announcement whose important words the terminal left unspoken.
-import ./cause { Cause, Culprits }
+import ./cause_search { Cause, Culprits }
 import ./log { Entry, SkipKeys }
 import ./ranking
 import ./recovery { Recovery, Retries }

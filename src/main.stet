@@ -2,7 +2,7 @@
 import cli
 import io
 import system
-import ./causes
+import ./cause_ranking
 import ./episodes
 import ./log { Name, Origin }
 import ./logbook { Findings, Logbook }
@@ -58,7 +58,7 @@ fn report(findings: Findings, options: Options) -> Page {
     match section {
       :summary => summary.write(edit output, findings)
       :ranking => ranking.write(edit output, findings.announcements())
-      :causes => causes.write(edit output, findings.announcements())
+      :causes => cause_ranking.write(edit output, findings.announcements())
       :episodes => episodes.write(edit output, findings.terminals, options.episode_gap)
       :transcripts => for terminal in findings.terminals { transcript.write(edit output, terminal) }
     }

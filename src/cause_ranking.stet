@@ -1,5 +1,5 @@
 // Ranks the causes of the losses, by how many of them the vendor never recovered.
-import ./cause { Cause }
+import ./cause_search { Cause }
 import ./losses { agrees_with_ranking }
 import ./page { Page, printable }
 import ./ranking

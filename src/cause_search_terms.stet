@@ -1,5 +1,5 @@
-// The terms that the claims in cause.stet are written in. None of this runs.
-part of cause
+// The terms that the claims in cause_search.stet are written in. None of this runs.
+part of cause_search
 
 // The entry is a press, other than a skip, that meets the three conditions for a skip's drop.
 spec fn Culprits.is_suspect_key(self, entry: Entry, loss: Announcement) -> Bool {

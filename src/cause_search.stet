@@ -1,5 +1,5 @@
 // Infers what caused a loss, from timing alone.
-part cause_terms
+part cause_search_terms
 
 import ./log { Entry, SkipKeys }
 import ./peaks { Peaks }
