@@ -40,11 +40,11 @@ pub type Culprits {
 }
   claim replay.in_order(@presses)
   claim every key in @presses {
-    not replay.is_skip(:key(key.press), @skip_keys)
+    not log.is_skip(:key(key.press), @skip_keys)
       and any entry in @entries { entry.at == key.at and entry.action == :key(key.press) }
   }
   claim every entry in @entries {
-    if entry.action is :key(_) and not replay.is_skip(entry.action, @skip_keys) {
+    if entry.action is :key(_) and not log.is_skip(entry.action, @skip_keys) {
       any key in @presses { key.at == entry.at }
     }
   }

@@ -4,7 +4,7 @@ part of cause_search
 // The entry is a press, other than a skip, that meets the three conditions for a skip's drop.
 spec fn Culprits.is_suspect_key(self, entry: Entry, loss: Announcement) -> Bool {
   entry.action is :key(_)
-    and not replay.is_skip(entry.action, @skip_keys)
+    and not log.is_skip(entry.action, @skip_keys)
     and loss.queued < entry.at.moment <= loss.ended
     and loss.ended - entry.at.moment <= @window
     and not any start in @timeline.starts { entry.at.moment <= start < loss.ended }

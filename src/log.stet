@@ -1,4 +1,6 @@
 // The log's format, in which each line is one event as a JSON object.
+part log_terms
+
 import format
 import json { Json }
 import unicode
@@ -95,11 +97,5 @@ pub data Origin { file: Size, line: Int }
 
 // An event, once it's filed under its terminal.
 pub data Entry { at: Stamp, action: Action, origin: Origin }
-
-pub spec fn in_order(entries: [Entry]) -> Bool {
-  every j in 0..entries.size {
-    every i in 0..j { entries[i].at.moment <= entries[j].at.moment }
-  }
-}
 
 pub data Problem { origin: Origin, reason: Text }

@@ -34,9 +34,7 @@ fn Starts.of_file(self, file: Size) -> Moment {
 
 // Puts the events in order of time, and leaves out the copies. `file_starts` covers all terminals.
 pub fn merge(take entries: List<Entry>, file_starts: Starts, skip_keys: SkipKeys) -> List<Entry> {
-  claim every j in 0..result.size {
-    every i in 0..j { result[i].at.moment <= result[j].at.moment }
-  }
+  claim log.in_order(result)
 
   // Nothing is made up, and whatever one file has is still there, at least as many times.
   claim every entry in result {

@@ -22,7 +22,7 @@ spec fn ends_sale(entry: Entry, loss: Announcement, skip_keys: SkipKeys) -> Bool
   entry.at.moment > loss.queued
     and (entry.action is :restarted
       or (entry.action is :key(press)
-        and not replay.is_skip(entry.action, skip_keys)
+        and not log.is_skip(entry.action, skip_keys)
         and press.key != "repeat"))
 }
 

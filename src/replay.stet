@@ -114,12 +114,10 @@ table Conflict      | text: Str {
 }
 
 pub fn replay(entries: [Entry], settings: Settings) -> History {
-  proved require every j in 0..entries.size {
-    every i in 0..j { entries[i].at.moment <= entries[j].at.moment }
-  }
+  proved require log.in_order(entries)
 
   // Whatever else the log holds, each announcement that's queued is reported once.
-  claim result.announcements.map(announcement => announcement.script.id) == queued_ids(entries)
+  claim result.announcements.map(announcement => announcement.script.id) == log.queued_ids(entries)
   claim every at: Moment {
     every script: Script {
       result.times_queued(at, script) == merge.times(entries, at, :queued(script))
@@ -136,13 +134,13 @@ pub fn replay(entries: [Entry], settings: Settings) -> History {
   // The vendor is never blamed for more cuts than they pressed skip.
   claim result.announcements.count(
     announcement => announcement.verdict.outcome is :cut_off(:vendor)
-  ) <= entries.count(entry => is_skip(entry.action, settings.skip_keys))
+  ) <= entries.count(entry => log.is_skip(entry.action, settings.skip_keys))
 
   // They're only blamed if they pressed it after the announcement began, just before it stopped.
   claim every announcement in result.announcements {
     if announcement.verdict.outcome is :cut_off(:vendor) {
       any entry in entries {
-        is_skip(entry.action, settings.skip_keys)
+        log.is_skip(entry.action, settings.skip_keys)
           and announcement.at.moment < entry.at.moment <= announcement.ended
           and announcement.ended - entry.at.moment <= settings.skip_window
       }
@@ -166,7 +164,7 @@ pub fn replay(entries: [Entry], settings: Settings) -> History {
       every press in entries {
         if may_clear(press, announcement, settings) {
           any entry in entries {
-            is_speech(entry.action) and is_between(entry, press, announcement)
+            log.is_speech(entry.action) and is_between(entry, press, announcement)
           }
         }
       }
@@ -176,7 +174,7 @@ pub fn replay(entries: [Entry], settings: Settings) -> History {
   // The log has the end of the last word that's called heard, and has it before any cut.
   claim every announcement in result.announcements {
     announcement.verdict.words_heard == 0 or any entry in entries {
-      reports_word(entry.action, announcement.script, announcement.verdict.words_heard)
+      log.reports_word(entry.action, announcement.script, announcement.verdict.words_heard)
         and if announcement.verdict.outcome is :cut_off(_) { entry.at.moment < announcement.ended }
     }
   }
@@ -199,17 +197,17 @@ pub fn replay(entries: [Entry], settings: Settings) -> History {
   claim every announcement in result.announcements {
     if announcement.verdict.outcome is :cut_off(_) | :dropped(_) {
       any entry in entries {
-        stops(entry.action, announcement.script)
+        log.stops(entry.action, announcement.script)
           and (entry.at.moment == announcement.ended
             or (announcement.verdict.outcome is :cut_off(_)
               and announcement.ended < entry.at.moment
-              and has_speech_at(entries, announcement.ended)))
+              and log.has_speech_at(entries, announcement.ended)))
       }
     }
   }
 
   // No announcement is spoken without a start, unless there's a problem to show for it.
-  claim if result.problems.is_empty() { has_every_start(entries, entries.size) }
+  claim if result.problems.is_empty() { log.has_every_start(entries, entries.size) }
 
   // A loss is only recovered if a retry was heard, and only not recovered once the log rules it
   // out.
@@ -223,7 +221,7 @@ pub fn replay(entries: [Entry], settings: Settings) -> History {
 
   var queue = Queue {}, keys = List<KeyPress>(), problems = List<Problem>()
   for done, entry in entries {
-    invariant queue.ids() == queued_ids(entries[..done])
+    invariant queue.ids() == log.queued_ids(entries[..done])
     invariant every at: Moment {
       every script: Script {
         queue.times_queued(at, script) == merge.times(entries[..done], at, :queued(script))
@@ -252,11 +250,11 @@ pub fn replay(entries: [Entry], settings: Settings) -> History {
     }
 
     invariant queue.skip_count()
-      <= entries[..done].count(earlier => is_skip(earlier.action, settings.skip_keys))
+      <= entries[..done].count(earlier => log.is_skip(earlier.action, settings.skip_keys))
     invariant every tracked in queue.tracked {
       every pressed in tracked.skips {
         any earlier in entries {
-          is_skip(earlier.action, settings.skip_keys) and earlier.at.moment == pressed
+          log.is_skip(earlier.action, settings.skip_keys) and earlier.at.moment == pressed
         }
       }
     }
@@ -269,8 +267,8 @@ pub fn replay(entries: [Entry], settings: Settings) -> History {
     }
 
     invariant if problems.is_empty() {
-      has_every_start(entries, done) and every id: Text {
-        if queue.expects_words(id) { is_started(entries, done, id) }
+      log.has_every_start(entries, done) and every id: Text {
+        if queue.expects_words(id) { log.is_started(entries, done, id) }
       }
     }
 
@@ -283,7 +281,7 @@ pub fn replay(entries: [Entry], settings: Settings) -> History {
 
   timeline = timeline_of(entries, queue.tracked, settings)
   var announcements = queue.tracked.map(tracked => tracked.conclude(timeline, settings))
-  prove every start in timeline.starts { has_speech_at(entries, start) }
+  prove every start in timeline.starts { log.has_speech_at(entries, start) }
   prove every announcement in announcements {
     if announcement.verdict.outcome is :dropped(:terminal) {
       every press in entries {
@@ -303,12 +301,12 @@ fn timeline_of(entries: [Entry], tracked: [Tracked], settings: Settings) -> Time
   claim result.skips.window == settings.skip_window
   claim every pressed in result.skips.times {
     any entry in entries {
-      is_skip(entry.action, settings.skip_keys) and entry.at.moment == pressed
+      log.is_skip(entry.action, settings.skip_keys) and entry.at.moment == pressed
     }
   }
 
   claim every entry in entries {
-    (if is_skip(entry.action, settings.skip_keys) { result.skips.times.has(entry.at.moment) })
+    (if log.is_skip(entry.action, settings.skip_keys) { result.skips.times.has(entry.at.moment) })
       and if entry.action is :started(_) { result.starts.has(entry.at.moment) }
   }
 
@@ -350,14 +348,14 @@ fn Queue.apply(edit self, action: Action, at: Stamp, skip_keys: SkipKeys) {
   claim every position, tracked in @tracked {
     tracked.skips
       == (old self).skips_at(position)
-        + if is_skip(action, skip_keys) and (old @voice).holder_before(at.moment) == position {
+        + if log.is_skip(action, skip_keys) and (old @voice).holder_before(at.moment) == position {
           [at.moment]
         } else {
           []
         }
   }
 
-  claim @skip_count() <= (old self).skip_count() + Int(is_skip(action, skip_keys))
+  claim @skip_count() <= (old self).skip_count() + Int(log.is_skip(action, skip_keys))
 
   // An event adds no word or interruption but its own, and only to an announcement that it's about.
   claim every position, earlier in old @tracked { @tracked[position].follows(earlier, action, at) }
@@ -367,7 +365,7 @@ fn Queue.apply(edit self, action: Action, at: Stamp, skip_keys: SkipKeys) {
 
   // Once a word is talked over, no event makes it heard, until its announcement starts again.
   claim every position, earlier in old @tracked {
-    if earlier.hearing is not :clear and not starts(action, earlier.script.id) {
+    if earlier.hearing is not :clear and not log.starts(action, earlier.script.id) {
       @tracked[position].hearing is not :clear
         and @tracked[position].evidence.progress == earlier.evidence.progress
     }
@@ -378,15 +376,15 @@ fn Queue.apply(edit self, action: Action, at: Stamp, skip_keys: SkipKeys) {
     if earlier.evidence.began is not none
         and earlier.end is :last_word | :finished
         and @voice.holder == position {
-      (old @voice).holder == position or starts(action, earlier.script.id)
+      (old @voice).holder == position or log.starts(action, earlier.script.id)
     }
   }
 
   // Unless there's a conflict, a word is only accepted between its id's start and its next queuing.
-  claim if succeeds and spoken_id(action) is some(id) { (old self).expects_words(id) }
+  claim if succeeds and log.spoken_id(action) is some(id) { (old self).expects_words(id) }
   claim every id: Text {
     if succeeds and @expects_words(id) {
-      starts(action, id) or ((old self).expects_words(id) and not queues(action, id))
+      log.starts(action, id) or ((old self).expects_words(id) and not log.queues(action, id))
     }
   }
 
