@@ -1,10 +1,8 @@
 // Ranks the causes of the losses, by how many of them the vendor never recovered.
-import ./cause_search { Cause }
-import ./losses { agrees_with_ranking }
+import ./history { Announcement, Cause, agrees_with_ranking }
 import ./page { Page, printable }
 import ./ranking
 import ./recovery { Recoveries }
-import ./replay { Announcement }
 
 // One prompt's losses to one cause.
 data Victim { prompt: Text, losses: Recoveries }

@@ -1,10 +1,9 @@
-import ./losses { Loss }
-import ./recovery { Recovery }
-import ./story { history }
+import ./history { Loss, Recovery }
+import ./story { history_of }
 
 // Prints the section for this many losses of each kind.
 fn printed(kinds: [(Size, Cause, Text, Recovery)]) -> Text {
-  var announcement = copy history("0 queued a; 1 flushed").announcements[0]
+  var announcement = copy history_of("0 queued a; 1 flushed").announcements[0]
   var announcements = List<Announcement>()
   for (times, cause, prompt, recovery) in kinds {
     announcement.script.prompt = prompt

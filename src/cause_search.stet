@@ -1,22 +1,10 @@
 // Infers what caused a loss, from timing alone.
 part cause_search_terms
 
+import ./history { Announcement, Cause, KeyPress }
 import ./log { Entry, SkipKeys }
 import ./peaks { Peaks }
-import ./replay { Announcement, KeyPress }
 import ./speech { Timeline }
-
-pub type Cause = key(Text) | prompt(Text) | unexplained
-
-pub Cause is Shown {
-  fn text(self) -> Text {
-    match self {
-      :key(name) => "key {name}"
-      :prompt(name) => "prompt {name}"
-      :unexplained => "unexplained"
-    }
-  }
-}
 
 // An announcement that began. `run` counts the restarts up to the instant that it was queued, so a
 // loss's successors are all in its own run.
@@ -38,7 +26,7 @@ pub type Culprits {
   by_run: List<Begun>,
   queuings: Peaks,  // These are the times at which those in `by_run` were queued.
 }
-  claim replay.in_order(@presses)
+  claim history.in_order(@presses)
   claim every key in @presses {
     not log.is_skip(:key(key.press), @skip_keys)
       and any entry in @entries { entry.at == key.at and entry.action == :key(key.press) }

@@ -1,8 +1,8 @@
-import ./story { history }
+import ./story { history_of }
 
 // Returns the cause of the first loss to be queued.
 fn cause_in(events: Str) -> Text {
-  "{history(events).announcements.filter_map(announcement => announcement.loss)[0].cause}"
+  "{history_of(events).announcements.filter_map(announcement => announcement.loss)[0].cause}"
 }
 
 const speaking = "0 queued a; 0 queued b; 10 started a"

@@ -1,7 +1,7 @@
 // Groups repeat requests and corrections into episodes of confusion.
+import ./history { Announcement, History, KeyPress }
 import ./logbook { Terminal }
 import ./page { Page }
-import ./replay { Announcement, History, KeyPress }
 import ./transcript
 
 data Episode { presses: List<KeyPress> } where presses.size > 0
@@ -42,14 +42,14 @@ fn group(keys: [KeyPress], gap: Duration) -> List<Episode> {
   }
 
   claim every i in 1..result.size { first_press(result[i]) - last_press(result[i - 1]) > gap }
-  claim if replay.in_order(keys) { in_order(result) }
+  claim if history.in_order(keys) { in_order(result) }
 
   var episodes = List<Episode>()
   for done, key in keys {
     invariant episodes.flat_map(episode => episode.presses)
       == keys[..done].filter(earlier => shows_confusion(earlier))
-    invariant if replay.in_order(keys) { in_order(episodes) }
-    invariant if replay.in_order(keys) {
+    invariant if history.in_order(keys) { in_order(episodes) }
+    invariant if history.in_order(keys) {
       every episode in episodes {
         every later in keys[done..] {
           first_press(episode) <= later.at.moment and last_press(episode) <= later.at.moment

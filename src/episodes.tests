@@ -1,12 +1,12 @@
-import ./story { history }
+import ./story { history_of }
 
 fn sizes(events: Str) -> List<Int> {
-  group(history(events).keys, 20s).map(episode => episode.presses.size)
+  group(history_of(events).keys, 20s).map(episode => episode.presses.size)
 }
 
 // Lists the ids of each episode's suspects.
 fn suspect_ids(events: Str) -> List<Text> {
-  found = history(events)
+  found = history_of(events)
   suspects(found, group(found.keys, 20s), 20s)
     .map(announcements => announcements.map(announcement => announcement.script.id).join(" "))
 }

@@ -1,7 +1,9 @@
 // Gathers the lines of all the logs, and files their events by terminal.
+import ./history { Announcement, History, times_pressed }
 import ./log { Entry, Origin, Problem }
 import ./merge { Starts }
-import ./replay { Announcement, History, Settings }
+import ./replay
+import ./settings { Settings }
 
 pub type Logbook { entries: Map<Text, List<Entry>>, problems: List<Problem> }
   // A terminal's clock never goes back within a file in silence.
@@ -92,7 +94,7 @@ spec fn accounts_for(history: History, entries: [Entry]) -> Bool {
     logged = merge.times_in(entries, entry.origin.file, entry.at.moment, entry.action)
     match entry.action {
       :queued(script) => history.times_queued(entry.at.moment, script) >= logged
-      :key(press) => replay.times_pressed(history.keys, entry.at.moment, press) >= logged
+      :key(press) => times_pressed(history.keys, entry.at.moment, press) >= logged
       else => true
     }
   }

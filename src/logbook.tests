@@ -40,7 +40,7 @@ test "a good line is reported exactly when its terminal's clock went back in its
     }
   }
 
-  findings = book.reconstruct(story.settings)
+  findings = book.reconstruct(story.default_settings)
   expect findings.problems.map(problem => problem.origin) == expected
 }
 
@@ -57,7 +57,7 @@ fn merged_keys(files: [List<Pressed>]) -> List<Text> {
     }
   }
 
-  terminals = book.reconstruct(story.settings).terminals
+  terminals = book.reconstruct(story.default_settings).terminals
   terminals.flat_map(terminal => terminal.history.keys.map(key => "{key.press.key}"))
 }
 

@@ -1,20 +1,13 @@
 // Explains each loss, which is an announcement whose important words the terminal left unspoken.
-import ./cause_search { Cause, Culprits }
+import ./cause_search { Culprits }
+import ./history { Announcement, Loss, Recovery, agrees_with_ranking, is_terminals_loss }
 import ./log { Entry, SkipKeys }
-import ./ranking
-import ./recovery { Recovery, Retries }
-import ./replay { Announcement, Settings }
+import ./recovery { Retries }
+import ./settings { Settings }
 import ./speech { Timeline }
 
-pub data Loss { cause: Cause, recovery: Recovery }
-
-// It has a cause and a recovery exactly when the ranking counts it.
-pub spec fn agrees_with_ranking(announcement: Announcement) -> Bool {
-  (announcement.loss is not none) == ranking.is_terminals_loss(announcement)
-}
-
 fn is_loss(announcement: Announcement) -> Bool {
-  claim result == ranking.is_terminals_loss(announcement)
+  claim result == is_terminals_loss(announcement)
 
   announcement.verdict.outcome is :cut_off(:terminal) | :dropped(:terminal)
     and announcement.verdict.words_heard < announcement.script.last_important_word()
@@ -37,7 +30,9 @@ pub fn explain(
   claim every one in announcements { agrees_with_ranking(one) }
   claim every one in announcements {
     if one.loss is some(loss) {
-      loss.recovery.fits(one, announcements, entries, settings.skip_keys, settings.retry_window)
+      recovery.fits(
+        loss.recovery, one, announcements, entries, settings.skip_keys, settings.retry_window,
+      )
     }
   }
 
@@ -55,7 +50,9 @@ pub fn explain(
   // Storing the answers changes nothing that they rest on.
   prove every position, one in announcements {
     if one.loss is some(loss) {
-      loss.recovery.fits(one, announcements, entries, settings.skip_keys, settings.retry_window)
+      recovery.fits(
+        loss.recovery, one, announcements, entries, settings.skip_keys, settings.retry_window,
+      )
     }
   } by {
     still_fits(before, announcements, position, entries, settings.skip_keys, settings.retry_window)
@@ -73,8 +70,8 @@ proof fn still_fits(
   require 0 <= position < after.size and after.size == before.size
   require every i, one in after { identical(one, Announcement { ..before[i], loss: one.loss }) }
   claim every found: Recovery {
-    if found.fits(before[position], before, entries, skip_keys, window) {
-      found.fits(after[position], after, entries, skip_keys, window)
+    if recovery.fits(found, before[position], before, entries, skip_keys, window) {
+      recovery.fits(found, after[position], after, entries, skip_keys, window)
     }
   }
 }

@@ -1,8 +1,10 @@
 // Checks each cause and recovery against a model that reads the whole log again for each loss. It
 // takes the outcomes, stops and words heard as given, since model.tests checks those.
 import random
+import ./history { Cause }
 import ./log { Action, Origin }
 import ./merge
+import ./replay
 import ./stamp { Stamp }
 import ./story
 
@@ -159,7 +161,7 @@ test "causes and recoveries agree with a model that reads the log for each loss"
     (cause_window, retry_window) = (draw_window(edit rng), draw_window(edit rng))
     named = draw_names(edit rng)
     settings = Settings {
-      ..story.settings,
+      ..story.default_settings,
       skip_keys: Set.of(named),
       skip_window: 1ms,
       cause_window,
@@ -215,8 +217,8 @@ fn logged_as_skip(take entries: List<Entry>, named: [Text]) -> List<Entry> {
 // Two presses can become copies of each other once they're renamed, which shifts each `sequence`.
 fn analyzed(entries: List<Entry>, settings: Settings) -> List<Announcement> {
   merged = merge.merge(entries, merge.Starts(entries), settings.skip_keys)
-  history = replay.replay(merged, settings)
-  history.announcements.map(announcement => Announcement { ..announcement, sequence: 0 })
+  found = replay.replay(merged, settings)
+  found.announcements.map(announcement => Announcement { ..announcement, sequence: 0 })
 }
 
 test "naming a key gives what logging it as skip would, even across overlapping files" {
@@ -226,7 +228,7 @@ test "naming a key gives what logging it as skip would, even across overlapping 
     entries = draw_files(edit rng)
     named = draw_names(edit rng)
     plain = Settings {
-      ..story.settings,
+      ..story.default_settings,
       skip_window: draw_window(edit rng),
       cause_window: draw_window(edit rng),
       retry_window: draw_window(edit rng),

@@ -8,7 +8,7 @@ import ./log { Name, Origin }
 import ./logbook { Findings, Logbook }
 import ./page { Page }
 import ./ranking
-import ./replay { Settings }
+import ./settings { Settings }
 import ./summary
 import ./transcript
 

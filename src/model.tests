@@ -1,7 +1,7 @@
 // Checks the rebuilt queue on logs of any events in any order, with ties and contradictions. The
 // model keeps no queue. It reads the whole log again for each announcement.
 import random
-import ./replay { History }
+import ./history { History }
 import ./speech { Outcome }
 import ./story
 
@@ -59,7 +59,7 @@ fn Line.text(self) -> Text {
 }
 
 fn history_of(lines: [Line]) -> History {
-  story.history(lines.map(line => line.text()).join("; "), ["next"])
+  story.history_of(lines.map(line => line.text()).join("; "), ["next"])
 }
 
 fn replayed(lines: [Line]) -> List<Told> {

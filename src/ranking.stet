@@ -1,7 +1,7 @@
 // Ranks the prompts by how often the terminal left their important words unspoken.
+import ./history { Announcement, is_terminals_loss }
 import ./page { Page }
 import ./recovery { Recoveries }
-import ./replay { Announcement }
 import ./speech { Outcome }
 
 // What became of an announcement's important words, taken together. The vendor's skip cut off one
@@ -23,13 +23,6 @@ spec fn is_loss(announcement: Announcement, outcome: Outcome) -> Bool {
 spec fn loses_label(announcement: Announcement, label: Str) -> Bool {
   announcement.verdict.outcome is :cut_off(:terminal) | :dropped(:terminal)
     and misses(announcement, label)
-}
-
-pub spec fn is_terminals_loss(announcement: Announcement) -> Bool {
-  announcement.verdict.outcome is :cut_off(:terminal) | :dropped(:terminal)
-    and any _, numbers in announcement.script.important {
-      any number in numbers { number > announcement.verdict.words_heard }
-    }
 }
 
 fn fate_of(announcement: Announcement) -> Fate {

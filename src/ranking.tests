@@ -1,9 +1,9 @@
 import ./logbook { Findings, Terminal }
-import ./story { history }
+import ./story { history_of }
 
 fn rows_of(events: Str) -> List<Row> {
   findings = Findings {
-    terminals: [Terminal { name: "T1", history: history(events) }],
+    terminals: [Terminal { name: "T1", history: history_of(events) }],
     problems: [],
   }
 
@@ -41,7 +41,7 @@ test "half an amount is a lost amount" {
 }
 
 test "a cut after the important words costs nothing" {
-  var announcement = copy history("0 queued a; 600 word a 2; 700 flushed").announcements[0]
+  var announcement = copy history_of("0 queued a; 600 word a 2; 700 flushed").announcements[0]
   announcement.script.important = Map.of_pairs([("amount", [2])])
   expect fate_of(announcement) == :heard
 }
@@ -56,7 +56,7 @@ test "each of a row's counts is printed under its own name" {
     (5, "0 queued a; 3000 started a; 4000 finished a"),
     (6, "0 queued a; 20 key skip; 30 flushed"),
   ] {
-    var announcement = copy history(events).announcements[0]
+    var announcement = copy history_of(events).announcements[0]
     announcement.script.important = Map.of_pairs([("ask", [1]), ("unit", [3]), ("sum", [2])])
     announcements.grow_by(times, announcement)
   }

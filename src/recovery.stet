@@ -1,22 +1,7 @@
 // Decides whether the vendor went on to hear the important words of a loss.
+import ./history { Announcement, Recovery }
 import ./log { Action, Entry, Script, SkipKeys }
 import ./peaks { Peaks }
-import ./replay { Announcement }
-
-pub type Recovery =
-  | recovered(retry: Text)  // This is the id of the first retry that recovers it.
-  | unknown
-  | not_recovered
-
-pub Recovery is Shown {
-  fn text(self) -> Text {
-    match self {
-      :recovered(retry) => "recovered by {retry}"
-      :unknown => "recovery unknown"
-      :not_recovered => "not recovered"
-    }
-  }
-}
 
 spec fn ends_sale(entry: Entry, loss: Announcement, skip_keys: SkipKeys) -> Bool {
   entry.at.moment > loss.queued
@@ -60,16 +45,16 @@ spec fn ends_early(
   }
 }
 
-// This is the first of the three recoveries that fits the loss.
-pub spec fn Recovery.fits(
-  self,
+// What was found is the first of the three recoveries that fits the loss.
+pub spec fn fits(
+  found: Recovery,
   loss: Announcement,
   all: [Announcement],
   entries: [Entry],
   skip_keys: SkipKeys,
   window: Duration,
 ) -> Bool {
-  if self is :recovered(id) {
+  if found is :recovered(id) {
     return any retry in all {
       is_retry(retry, loss, entries, skip_keys, window)
         and makes_up_for(retry, loss)
@@ -81,7 +66,7 @@ pub spec fn Recovery.fits(
     is_retry(retry, loss, entries, skip_keys, window) and retry.verdict.outcome is :unknown
   }
 
-  (self is :unknown) == is_open and every retry in all {
+  (found is :unknown) == is_open and every retry in all {
     if is_retry(retry, loss, entries, skip_keys, window) { not makes_up_for(retry, loss) }
   }
 }
@@ -239,7 +224,7 @@ pub fn Retries.new(
 }
 
 pub fn Retries.recovery_of(self, loss: Announcement) -> Recovery {
-  claim result.fits(loss, @announcements, @entries, @skip_keys, @window)
+  claim fits(result, loss, @announcements, @entries, @skip_keys, @window)
 
   attempts = @by_wording.get(wording_of(loss.script)) else panic("every announcement is grouped")
   next_sale = @new_sales.get(@new_sales.partition_point(sale => sale <= loss.queued))

@@ -1,7 +1,7 @@
-import ./story { history }
+import ./story { history_of }
 
 // The loss, a1, is queued at 100 and cut off at 500.
-fn recovery_in(events: Str) -> Recovery? { history(events).announcements[0].loss?.recovery }
+fn recovery_in(events: Str) -> Recovery? { history_of(events).announcements[0].loss?.recovery }
 
 const lost = "100 queued a1; 200 started a1; 500 flushed"
 

@@ -1,60 +1,15 @@
 // Rebuilds one terminal's speech queue from its events.
 part replay_terms
 
+import ./history { Announcement, History, KeyPress, times_pressed }
 import ./log { Action, Entry, Press, Problem, Script, SkipKeys }
-import ./losses { Loss }
+import ./losses
 import ./merge
-import ./speech { Evidence, Progress, Skips, Timeline, Verdict }
+import ./recovery
+import ./settings { Settings }
+import ./speech { Evidence, Progress, Skips, Timeline }
 import ./stamp { Stamp }
 import ./voice { Voice }
-
-pub data Settings {
-  late_after: Duration,  // An announcement that waits longer than this is late.
-  skip_keys: SkipKeys,
-  skip_window: Duration,
-  cause_window: Duration,
-  retry_window: Duration,
-}
-
-pub data Announcement {
-  script: Script,
-  verdict: Verdict,
-  queued: Moment,
-  has_begun: Bool,
-  at: Stamp,  // This is when it began, or else when it was dropped, or else when it was queued.
-  sequence: Size,  // This is the position of the event that `at` came from, so it orders ties too.
-  ended: Moment,  // This is when it was cut off or dropped, or else the last that's known of it.
-  late_wait: Duration?,  // This is its whole wait in the queue, if that was too long.
-  loss: Loss? = none,  // Only an announcement that the ranking counts has this.
-}
-
-// Returns the labels of the important parts that weren't heard in full.
-pub fn Announcement.missed_labels(self) -> List<Text> {
-  claim every label: Text {
-    result.has(label)
-      == (@script.important.get(label) is some(numbers)
-        and any number in numbers { number > @verdict.words_heard })
-  }
-
-  claim every j in 0..result.size {
-    every i in 0..j { result[i] != result[j] }
-  }
-
-  @script.important.filter_map((label, numbers) => {
-    if numbers.any(number => number > @verdict.words_heard) { label } else { none }
-  })
-}
-
-pub data KeyPress { at: Stamp, press: Press }
-
-// Announcements are in the order in which they were queued, and keys in order of time.
-pub type History {
-  pub readonly announcements: List<Announcement>,
-  pub readonly keys: List<KeyPress>,
-  pub readonly problems: List<Problem>,
-}
-  claim in_order(@keys)
-  claim every announcement in @announcements { losses.agrees_with_ranking(announcement) }
 
 // What the log has said of an announcement's end, whether or not that could be heard.
 type End =
@@ -213,8 +168,9 @@ pub fn replay(entries: [Entry], settings: Settings) -> History {
   // out.
   claim every announcement in result.announcements {
     if announcement.loss is some(loss) {
-      loss.recovery.fits(
-        announcement, result.announcements, entries, settings.skip_keys, settings.retry_window,
+      recovery.fits(
+        loss.recovery, announcement, result.announcements, entries, settings.skip_keys,
+        settings.retry_window,
       )
     }
   }
@@ -244,7 +200,7 @@ pub fn replay(entries: [Entry], settings: Settings) -> History {
       every later in entries[done..] { tracked.evidence.queued <= later.at.moment }
     }
 
-    invariant in_order(keys)
+    invariant history.in_order(keys)
     invariant every key in keys {
       every later in entries[done..] { key.at.moment <= later.at.moment }
     }
@@ -293,7 +249,7 @@ pub fn replay(entries: [Entry], settings: Settings) -> History {
   }
 
   losses.explain(edit announcements, entries, timeline, settings)
-  History { announcements, keys, problems }
+  History(announcements, keys, problems)
 }
 
 // Every `started` is a start, whatever its id. So is the word that an announcement began with.

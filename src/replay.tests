@@ -1,8 +1,8 @@
-import ./story { history }
+import ./story { history_of }
 
 // Lists each announcement's outcome and words heard, and then each problem.
 fn told(events: Str) -> Text {
-  found = history(events)
+  found = history_of(events)
   verdicts = found.announcements.map(each_one => {
     "{each_one.verdict.outcome} {each_one.verdict.words_heard}"
   })
@@ -55,13 +55,13 @@ test "whatever ties with the last word, only an interruption or a flush before t
   events.push("finished a")
   before_finish = events[..events.find("finished a") else events.size]
   is_cut = events.has("interrupted a") or before_finish.has("flushed")
-  found = history("{speaking}; 310 queued b; 900 {events.join("; 900 ")}").announcements[0]
+  found = history_of("{speaking}; 310 queued b; 900 {events.join("; 900 ")}").announcements[0]
   expect found.verdict.outcome == if is_cut { :cut_off(:terminal) } else { :completed }
 }
 
 test "a flush cuts off an announcement that has started again, since its finish wasn't heard" {
   again = "{overtaken}; 600 finished a; 700 finished b; 800 started a"
-  expect history("{again}; 900 flushed").announcements[0].verdict.outcome == :cut_off(:terminal)
+  expect history_of("{again}; 900 flushed").announcements[0].verdict.outcome == :cut_off(:terminal)
 }
 
 test "a skip covers what the vendor was hearing and what was waiting, but nothing later" {
@@ -73,7 +73,7 @@ test "a skip covers what the vendor was hearing and what was waiting, but nothin
 // Returns how b ended, if this happened between a skip and its drop.
 fn drop_after(event: Str) -> speech.Outcome {
   events = "0 queued b; 0 queued c; {speaking}; 400 key skip; 410 {event}; 420 interrupted b"
-  history(events).announcements[0].verdict.outcome
+  history_of(events).announcements[0].verdict.outcome
 }
 
 test "any start after a skip makes a drop the terminal's" {
@@ -138,7 +138,7 @@ test "wherever the alerts fall, what's heard stops at the first word that was ta
   if ending == "finished a" { placings.grow_to(3, :no_alert) }
 
   timed = List.filled_by(events.size, ms => "{ms} {events[ms]}")
-  verdict = history(timed.join("; ")).announcements[0].verdict
+  verdict = history_of(timed.join("; ")).announcements[0].verdict
   clear_words = placings.find(:during_alert) else placings.size
   expect verdict.words_heard == clear_words
   if placings[clear_words..].any(later => later != :during_alert) {
@@ -214,9 +214,9 @@ test "a flush cuts off an announcement that has the voice again" {
 test "an announcement that starts again, since its end wasn't heard, can pause like any other" {
   again = "{overtaken}; 600 finished a; 700 finished b; 800 started a"
   paused = "900 queued c; 900 started c; 1000 finished c"
-  expect history(
+  expect history_of(
     "{again}; {paused}; 1100 word a 2; 1200 key skip; 1220 interrupted a"
-  ).announcements[0].verdict == Verdict { outcome: :cut_off(:vendor), words_heard: 2 }
+  ).announcements[0].verdict == speech.Verdict { outcome: :cut_off(:vendor), words_heard: 2 }
 }
 
 test "a stray word of a dropped announcement doesn't silence the one that's being spoken" {
@@ -226,7 +226,7 @@ test "a stray word of a dropped announcement doesn't silence the one that's bein
 
 test "an announcement that wasn't queued gives the voice back when it ends" {
   found =
-    history("{speaking}; 400 started z; 600 {each("finished", "interrupted")} z; 900 finished a")
+    history_of("{speaking}; 400 started z; 600 {each("finished", "interrupted")} z; 900 finished a")
   expect found.announcements[0].verdict.outcome == :completed
 }
 
@@ -259,7 +259,7 @@ test "events that contradict the log are reported" {
 }
 
 test "only a logged start can make an announcement late" {
-  expect history("0 queued a; 2000 started a").announcements[0].late_wait is none
-  expect history("0 queued a; 2001 started a").announcements[0].late_wait == 2001ms
-  expect history("0 queued a; 9000 finished a").announcements[0].late_wait is none
+  expect history_of("0 queued a; 2000 started a").announcements[0].late_wait is none
+  expect history_of("0 queued a; 2001 started a").announcements[0].late_wait == 2001ms
+  expect history_of("0 queued a; 9000 finished a").announcements[0].late_wait is none
 }

@@ -3,23 +3,8 @@ part of replay
 
 spec fn Queue.ids(self) -> [Text] { @tracked.map(tracked => tracked.script.id) }
 
-// These count the announcements and the key presses that came from this event.
-pub spec fn History.times_queued(self, at: Moment, script: Script) -> Int {
-  @announcements.count(announcement => announcement.queued == at and announcement.script == script)
-}
-
-pub spec fn times_pressed(keys: [KeyPress], at: Moment, press: Press) -> Int {
-  keys.count(key => key.at.moment == at and key.press == press)
-}
-
 spec fn Queue.times_queued(self, at: Moment, script: Script) -> Int {
   @tracked.count(tracked => tracked.evidence.queued == at and tracked.script == script)
-}
-
-pub spec fn in_order(keys: [KeyPress]) -> Bool {
-  every j in 0..keys.size {
-    every i in 0..j { keys[i].at.moment <= keys[j].at.moment }
-  }
 }
 
 // The entry is a skip from after the announcement was queued, and just before it was dropped.

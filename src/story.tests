@@ -2,11 +2,13 @@
 // Times are in milliseconds. Every announcement says "Total dos euros", and its prompt is the first
 // letter of its id.
 import time
+import ./history { History }
 import ./log { Action, Entry, Origin, Press, Script, Subject, WordEnd }
-import ./replay { History, Settings }
+import ./replay
+import ./settings { Settings }
 import ./stamp { Stamp }
 
-pub const settings = Settings {
+pub const default_settings = Settings {
   late_after: 2s,
   skip_keys: Set(),
   skip_window: 500ms,
@@ -37,7 +39,7 @@ pub fn action(event: Str) -> Action {
   }
 }
 
-pub fn history(story: Str, skip_keys: [Text] = []) -> History {
+pub fn history_of(story: Str, skip_keys: [Text] = []) -> History {
   var entries = List<Entry>()
   for event in story.split(';') {
     words = event.words().list()
@@ -46,7 +48,7 @@ pub fn history(story: Str, skip_keys: [Text] = []) -> History {
     entries.push(Entry { at, action: action(words[1..].join(" ")), origin })
   }
 
-  replay.replay(entries, Settings { ..settings, skip_keys: Set.of(skip_keys) })
+  replay.replay(entries, Settings { ..default_settings, skip_keys: Set.of(skip_keys) })
 }
 
 // A story that's written as a log names each announcement's prompt, as in "0 queued a total".

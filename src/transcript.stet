@@ -1,7 +1,7 @@
 // Writes what a vendor heard and pressed, in order of time.
+import ./history { Announcement, KeyPress }
 import ./logbook { Terminal }
 import ./page { Page }
-import ./replay { Announcement, KeyPress }
 import ./speech { Outcome }
 import ./stamp { Day, Stamp }
 

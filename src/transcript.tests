@@ -1,8 +1,8 @@
-import ./story { history }
+import ./story { history_of }
 
 fn printed(events: Str) -> Text {
   var output = Page()
-  write_announcement(edit output, history(events).announcements[0])
+  write_announcement(edit output, history_of(events).announcements[0])
   output.text
 }
 
@@ -32,7 +32,7 @@ test "the words are split where the hearing stopped" {
 
 test "a key is listed before an announcement that answers it at once" {
   var output = Page()
-  found = history("5 queued a; 5 finished a; 5 key repeat")
+  found = history_of("5 queued a; 5 finished a; 5 key repeat")
   write(edit output, Terminal { name: "T1", history: found })
   expect output.text == """
     Transcript of T1, 1970-01-01 (UTC+00:00)
@@ -45,7 +45,7 @@ test "a key is listed before an announcement that answers it at once" {
 // Lists the ids of the announcements in a transcript.
 fn listed(events: Str) -> List<Text> {
   var output = Page()
-  write(edit output, Terminal { name: "T1", history: history(events) })
+  write(edit output, Terminal { name: "T1", history: history_of(events) })
   output.text.lines().flat_map(line => ids.filter(id => line.contains("({id} {id},")))
 }
 
