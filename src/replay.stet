@@ -1,51 +1,17 @@
 // Rebuilds one terminal's speech queue from its events.
 part replay_terms
 
+import ./conflict { Conflict }
 import ./history { Announcement, History, KeyPress, times_pressed }
 import ./log { Action, Entry, Press, Problem, Script, SkipKeys }
 import ./losses
 import ./merge
 import ./recovery
 import ./settings { Settings }
-import ./speech { Evidence, Progress, Skips, Timeline }
+import ./speech { Skips, Timeline }
 import ./stamp { Stamp }
+import ./tracked { Spoken, Tracked }
 import ./voice { Voice }
-
-// What the log has said of an announcement's end, whether or not that could be heard.
-type End =
-  | pending
-  | last_word  // From here on, only a start gives it the voice again.
-  | finished   // Besides that, a flush spares it if all its words were audible.
-  | undone     // It started again since, so it can go on, but its id is free to be used again.
-
-// Whether the words that the log goes on to report could be heard.
-type Hearing =
-  | clear
-  | talked_over  // A word that hadn't been audible ended while another had the voice.
-  | broken       // It then went on past that word, so the log can't say what the vendor made of it.
-
-// How far a line of the log says that an announcement has been spoken.
-type Spoken = word(Size) | finished
-
-// An announcement whose events are still being gathered.
-type Tracked {
-  script: Script,
-  evidence: Evidence,
-  at: Stamp,
-  sequence: Size,
-  last_sign: Moment,
-  wait: Duration? = none,     // This stays none if the log doesn't have the start.
-  skips: List<Moment> = [],   // A skip key was pressed at these times, while it had the voice.
-  overtaken: Moment? = none,  // Another took the voice from it then, and it hasn't had it since.
-  end: End = :pending,
-  hearing: Hearing = :clear,
-}
-  claim @evidence.word_count == @script.words().size
-  claim if @evidence.began is some(began) { @at.moment == began }
-  claim if @wait is some(wait) {
-    @evidence.began is some(began) and wait == began - @evidence.queued
-  }
-  claim if @overtaken is not none or @hearing is not :clear { @evidence.began is not none }
 
 type Queue {
   tracked: List<Tracked> = [],
@@ -57,16 +23,6 @@ type Queue {
   claim every id, position in @by_id {
     position < @tracked.size and @tracked[position].script.id == id
   }
-
-// The ways in which an event can contradict those before it.
-table Conflict      | text: Str {
-  never_queued      | "wasn't queued earlier in the log"
-  queued_twice      | "is queued again, but the log never ended the earlier one"
-  started_twice     | "starts again without being queued again"
-  never_started     | "is spoken, but its start wasn't logged"
-  spoken_after_drop | "is spoken after it was dropped, so its outcome is unknown"
-  word_out_of_range | "doesn't have that many words"
-}
 
 pub fn replay(entries: [Entry], settings: Settings) -> History {
   proved require log.in_order(entries)
@@ -236,7 +192,7 @@ pub fn replay(entries: [Entry], settings: Settings) -> History {
   }
 
   timeline = timeline_of(entries, queue.tracked, settings)
-  var announcements = queue.tracked.map(tracked => tracked.conclude(timeline, settings))
+  var announcements = queue.tracked.map(tracked => conclude(tracked, timeline, settings))
   prove every start in timeline.starts { log.has_speech_at(entries, start) }
   prove every announcement in announcements {
     if announcement.verdict.outcome is :dropped(:terminal) {
@@ -363,8 +319,7 @@ fn Queue.find(self, id: Str) -> Size { @by_id.get(id) else fail Conflict.never_q
 fn Queue.enqueue(edit self, script: Script, at: Stamp) {
   earlier = @by_id.get(script.id)
   @by_id[script.id] = @tracked.size
-  evidence = Evidence { word_count: script.words().size, queued: at.moment }
-  @tracked.push(Tracked { script, evidence, at, sequence: @sequence, last_sign: at.moment })
+  @tracked.push(Tracked(script, at, @sequence))
   if earlier is some(position) { @tracked[position].give_up_id() }
 }
 
@@ -405,7 +360,7 @@ fn Queue.pass_voice(edit self, to: Size?, at: Stamp) {
 
 // A press goes to the one announcement that the vendor was hearing, so it can't cut off two.
 fn Queue.skip(edit self, pressed: Moment) {
-  if @voice.holder_before(pressed) is some(holder) { @tracked[holder].skips.push(pressed) }
+  if @voice.holder_before(pressed) is some(holder) { @tracked[holder].skip(pressed) }
 }
 
 fn Queue.interrupt(edit self, id: Str, at: Stamp) {
@@ -426,138 +381,25 @@ fn Queue.restart(edit self) {
   @by_id = Map()
 }
 
-// A start is a new chance to hear what was missed. It undoes an end that couldn't be heard, and a
-// talking-over that the announcement hasn't gone on past.
-fn Tracked.start_afresh(edit self) {
-  if @end is not :pending and not @is_all_audible() { @end = :undone }
-  if @hearing is :talked_over { @hearing = :clear }
-}
-
-// Records what the line says, and then how much of that could be heard.
-fn Tracked.advance(edit self, spoken: Spoken, at: Stamp, sequence: Size) {
-  @speak(at, sequence)
-  @end = match spoken {
-    :finished => :finished
-    :word(number) if number == @evidence.word_count and @end is not :finished => :last_word
-    :word(_) => @end
-  }
-
-  @hear(@words_in(spoken), at.moment)
-}
-
-// Progress stands for all the words up to it, so there can be none past one that was talked over.
-fn Tracked.hear(edit self, words: Size, at: Moment) {
-  if words <= @words_audible() or @hearing is not :clear or @evidence.stop is some(:lost) { return }
-  if @is_silenced(at) {
-    @hearing = :talked_over
-  } else {
-    @evidence.progress.push(Progress { at, words })
-  }
-}
-
-// It has the voice back without a new start.
-fn Tracked.resume(edit self) {
-  if @hearing is :talked_over { @hearing = :broken }
-}
-
-fn Tracked.can_resume(self) -> Bool { @evidence.stop is none and @end is :pending | :undone }
-
-fn Tracked.is_waiting(self) -> Bool { @evidence.stop is none and @evidence.began is none }
-
-fn Tracked.words_in(self, spoken: Spoken) -> Size {
-  match spoken {
-    :word(number) => number
-    :finished => @evidence.word_count
-  }
-}
-
-// These words weren't talked over. They were heard too, unless an interruption came first.
-fn Tracked.words_audible(self) -> Size { @evidence.progress.last()?.words else 0 }
-
-fn Tracked.is_all_audible(self) -> Bool { @words_audible() >= @evidence.word_count }
-
-// One announcement often ends at the very instant that the next begins, so that instant is shared.
-fn Tracked.is_silenced(self, at: Moment) -> Bool { @overtaken is some(since) and since < at }
-
-fn Tracked.start(edit self, at: Stamp, sequence: Size) {
-  is_again = @evidence.began is not none
-  @start_afresh()
-  @speak(at, sequence)
-  if is_again { fail Conflict.started_twice }
-  if @evidence.stop is none { @wait = at.moment - @evidence.queued }
-}
-
-fn Tracked.speak(edit self, at: Stamp, sequence: Size) {
-  if @evidence.stop is none {
-    if @evidence.began is none {
-      (@evidence.began, @at, @sequence) = (at.moment, at, sequence)
-    }
-
-    @last_sign = at.moment
-  } else if @evidence.began is none and @evidence.stop is some(:interrupted(_)) {
-    @evidence.stop = :lost
-    fail Conflict.spoken_after_drop
-  }
-}
-
-// Its id has been queued again, so no later event can be about it.
-fn Tracked.give_up_id(edit self) {
-  is_unended = @evidence.stop is none and @end is :pending
-  @lose()
-  if is_unended { fail Conflict.queued_twice }
-}
-
-// Only the first interruption counts. It may be logged well after a takeover, or even after a
-// flush, but the sound stopped at the takeover.
-fn Tracked.interrupt(edit self, at: Stamp, sequence: Size) {
-  if @hearing is :broken {
-    @lose()
-  } else if @overtaken is some(since) and not @is_all_audible() {
-    @evidence.stop = :interrupted(since)
-  } else if @evidence.stop is none {
-    @evidence.stop = :interrupted(at.moment)
-    if @evidence.began is none { (@at, @sequence, @last_sign) = (at, sequence, at.moment) }
-  }
-}
-
-fn Tracked.flush(edit self, at: Stamp, sequence: Size) {
-  if @evidence.stop is not none { return }
-
-  // It finished first. It gets no stop, since an interruption at this instant still cuts it off.
-  if @end is :finished and @is_all_audible() { return }
-
-  // One that was silenced had already ended, in a way that the log hasn't shown.
-  if @is_silenced(at.moment) { @lose() } else { @interrupt(at, sequence) }
-}
-
-// Who has the voice only matters to it from when it begins until it stops.
-fn Tracked.set_overtaken(edit self, since: Moment?) {
-  if @evidence.began is not none and @evidence.stop is none { @overtaken = since }
-}
-
-fn Tracked.lose(edit self) {
-  if @evidence.stop is none { @evidence.stop = :lost }
-}
-
-fn Tracked.conclude(self, timeline: Timeline, settings: Settings) -> Announcement {
-  claim result.verdict.words_heard == 0 or any step in @evidence.progress {
+fn conclude(tracked: Tracked, timeline: Timeline, settings: Settings) -> Announcement {
+  claim result.verdict.words_heard == 0 or any step in tracked.evidence.progress {
     step.words == result.verdict.words_heard
       and if result.verdict.outcome is :cut_off(_) { step.at < result.ended }
   }
 
   // No word and no interruption that was matched to it is overlooked.
-  claim every step in @evidence.progress {
-    min(step.words, @evidence.word_count) <= result.verdict.words_heard
-      or (@evidence.stop is some(:interrupted(at)) and at <= step.at)
+  claim every step in tracked.evidence.progress {
+    min(step.words, tracked.evidence.word_count) <= result.verdict.words_heard
+      or (tracked.evidence.stop is some(:interrupted(at)) and at <= step.at)
   }
 
   claim if result.verdict.outcome is not :completed {
-    (result.verdict.outcome is :unknown) == (@evidence.stop is not some(:interrupted(_)))
+    (result.verdict.outcome is :unknown) == (tracked.evidence.stop is not some(:interrupted(_)))
   }
 
   // A cut is the vendor's exactly when one of this announcement's own skips explains it.
   claim if result.verdict.outcome is :cut_off(blame) {
-    (blame is :vendor) == any pressed in @skips {
+    (blame is :vendor) == any pressed in tracked.skips {
       result.at.moment < pressed <= result.ended and result.ended - pressed <= settings.skip_window
     }
   }
@@ -566,20 +408,20 @@ fn Tracked.conclude(self, timeline: Timeline, settings: Settings) -> Announcemen
     (blame is :vendor) == timeline.is_cleared(result.queued, result.ended)
   }
 
-  verdict = speech.judge(@evidence, Skips(@skips, settings.skip_window), timeline)
-  ended = match (verdict.outcome, @evidence.stop) {
+  verdict = speech.judge(tracked.evidence, Skips(tracked.skips, settings.skip_window), timeline)
+  ended = match (verdict.outcome, tracked.evidence.stop) {
     (:cut_off(_) | :dropped(_), some(:interrupted(at))) => at
-    else => @last_sign
+    else => tracked.last_sign
   }
 
-  late_wait = if @wait is some(wait) and wait > settings.late_after { wait } else { none }
+  late_wait = if tracked.wait is some(wait) and wait > settings.late_after { wait } else { none }
   Announcement {
-    script: @script,
+    script: tracked.script,
     verdict,
-    queued: @evidence.queued,
-    has_begun: @evidence.began is not none,
-    at: @at,
-    sequence: @sequence,
+    queued: tracked.evidence.queued,
+    has_begun: tracked.evidence.began is not none,
+    at: tracked.at,
+    sequence: tracked.sequence,
     ended,
     late_wait,
   }
