@@ -1,3 +1,4 @@
+import ./speech
 import ./story { history_of }
 
 // Lists each announcement's outcome and words heard, and then each problem.
