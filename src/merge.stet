@@ -144,33 +144,43 @@ fn is_from_one_file(entries: [Entry]) -> Bool {
   entries.all(entry => entry.origin.file == entries[0].origin.file)
 }
 
-// Only a file that has all of an instant's events shows their order, so it outranks the others.
+// Only a whole file shows the order of an instant's events, so it goes ahead of the order of ties.
 fn merge_instant(instant: [Entry], skip_keys: SkipKeys) -> List<Entry> {
   claim keeps_all(result, instant)
 
   by_ties = without_copies(instant)
-  if is_from_one_file(by_ties) { return by_ties }
-  if led_by_whole_file(instant, by_ties.size) is some(merged) { return merged }
+  if is_from_one_file(by_ties) { return by_ties }  // The first file is whole.
+  if first_whole_file(instant, by_ties) is some(file) { return led_by(file, instant) }
 
-  // A skip's name mustn't change an outcome. So a file that has a skip under another name counts as
-  // whole too, though only where that changes the order of the other events.
-  event_count = without_copies(logged_as_skip(instant, skip_keys)).size
-  by_whole = led_by_whole_file(instant, event_count) else return by_ties
-  is_reordered = all_but_skips(by_whole, skip_keys) != all_but_skips(by_ties, skip_keys)
-  if is_reordered { by_whole } else { by_ties }
+  // A skip's name mustn't change an outcome, so the other events need the order that they'd have if
+  // every skip were logged as `skip`. A skip acts by its time alone, so if the ties already give
+  // the others that order, there's no reason to overrule them.
+  file = first_whole_file_if_logged_as_skip(instant, skip_keys) else return by_ties
+  as_if_skip = led_by(file, instant)
+  ties_suffice = all_but_skips(by_ties, skip_keys) == all_but_skips(as_if_skip, skip_keys)
+  if ties_suffice { by_ties } else { as_if_skip }
 }
 
-// Merges an instant in the order of the first file that has all `event_count` of its events, if one
-// has. Each file's entries have to be together.
-fn led_by_whole_file(instant: [Entry], event_count: Size) -> List<Entry>? {
-  claim if result is some(kept) { keeps_all(kept, instant) }
-
+// A file is whole if it has all of `events`, which are the instant's without their copies. No file
+// has any others, so it's enough to count. Each file's entries have to be together.
+fn first_whole_file(instant: [Entry], events: [Entry]) -> Size? {
   for own in instant.chunks_by(entry => entry.origin.file) {
-    if own.size < event_count { continue }
-    return without_copies(instant.sorted_by(entry => entry.origin.file != own[0].origin.file))
+    if own.size == events.size { return own[0].origin.file }
   }
 
   none
+}
+
+fn first_whole_file_if_logged_as_skip(instant: [Entry], skip_keys: SkipKeys) -> Size? {
+  renamed = logged_as_skip(instant, skip_keys)
+  first_whole_file(renamed, without_copies(renamed))
+}
+
+// Merges an instant with this file ahead of the others.
+fn led_by(file: Size, instant: [Entry]) -> List<Entry> {
+  claim keeps_all(result, instant)
+
+  without_copies(instant.sorted_by(entry => entry.origin.file != file))
 }
 
 fn logged_as_skip(take entries: List<Entry>, skip_keys: SkipKeys) -> List<Entry> {
@@ -190,14 +200,7 @@ fn all_but_skips(entries: [Entry], skip_keys: SkipKeys) -> List<Action> {
 // Logs that were exported twice overlap, and a key press in both mustn't count as two. So an event
 // is kept as many times as the file that has it most often.
 fn without_copies(instant: [Entry]) -> List<Entry> {
-  claim every entry in result {
-    any original in instant { identical(entry, original) }
-  }
-
-  claim every entry in instant {
-    count_all(result, entry.action) >= count_in(instant, entry.origin.file, entry.action)
-  }
-
+  claim keeps_all(result, instant)
   claim every entry in instant {
     any other in instant {
       count_all(result, entry.action) == count_in(instant, other.origin.file, entry.action)
