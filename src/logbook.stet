@@ -1,7 +1,7 @@
 // Gathers the lines of all the logs, and files their events by terminal.
 import ./history { Announcement, History, times_pressed }
 import ./log { Entry, Origin, Problem }
-import ./merge { Starts }
+import ./merge { FileStarts }
 import ./replay
 import ./settings { Settings }
 
@@ -100,7 +100,7 @@ spec fn accounts_for(history: History, entries: [Entry]) -> Bool {
   }
 }
 
-fn history_of(take entries: List<Entry>, file_starts: Starts, settings: Settings) -> History {
+fn history_of(take entries: List<Entry>, file_starts: FileStarts, settings: Settings) -> History {
   claim accounts_for(result, old entries)
 
   replay.replay(merge.merge(entries, file_starts, settings.skip_keys), settings)
@@ -121,7 +121,7 @@ pub fn Logbook.reconstruct(take self, settings: Settings) -> Findings {
     every problem in terminal.history.problems { result.problems.has(problem) }
   }
 
-  var file_starts = Starts()
+  var file_starts = FileStarts()
   for _, entries in @entries { file_starts.add(entries) }
 
   var terminals = List<Terminal>(), problems = take @problems

@@ -216,7 +216,7 @@ fn logged_as_skip(take entries: List<Entry>, named: [Text]) -> List<Entry> {
 
 // Two presses can become copies of each other once they're renamed, which shifts each `sequence`.
 fn analyzed(entries: List<Entry>, settings: Settings) -> List<Announcement> {
-  merged = merge.merge(entries, merge.Starts(entries), settings.skip_keys)
+  merged = merge.merge(entries, merge.FileStarts(entries), settings.skip_keys)
   found = replay.replay(merged, settings)
   found.announcements.map(announcement => Announcement { ..announcement, sequence: 0 })
 }

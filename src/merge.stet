@@ -12,28 +12,34 @@ pub spec fn times_in(entries: [Entry], file: Int, at: Moment, action: Action) ->
   )
 }
 
-// The time of each file's earliest event, among those that have been added.
-pub type Starts { by_file: Map<Size, Moment> = Map() }
+// When each file starts, which is at its earliest event on any terminal.
+pub type FileStarts { by_file: Map<Size, Moment> = Map() }
 
-pub fn Starts.new(entries: [Entry] = []) -> Starts {
-  var starts = Starts {}
+pub fn FileStarts.new(entries: [Entry] = []) -> FileStarts {
+  var starts = FileStarts {}
   starts.add(entries)
   starts
 }
 
-pub fn Starts.add(edit self, entries: [Entry]) {
+pub fn FileStarts.add(edit self, entries: [Entry]) { keep_earliest(edit @by_file, entries) }
+
+fn keep_earliest(edit by_file: Map<Size, Moment>, entries: [Entry]) {
   for entry in entries {
-    edit start = @by_file.get_or_insert(entry.origin.file, entry.at.moment)
-    start = min(start, entry.at.moment)
+    edit earliest = by_file.get_or_insert(entry.origin.file, entry.at.moment)
+    earliest = min(earliest, entry.at.moment)
   }
 }
 
-fn Starts.of_file(self, file: Size) -> Moment {
+fn FileStarts.of_file(self, file: Size) -> Moment {
   @by_file.get(file) else panic("every file that's merged has been added")
 }
 
-// Puts the events in order of time, and leaves out the copies. `file_starts` covers all terminals.
-pub fn merge(take entries: List<Entry>, file_starts: Starts, skip_keys: SkipKeys) -> List<Entry> {
+// Puts the events in order of time, and leaves out the copies.
+pub fn merge(
+  take entries: List<Entry>,
+  file_starts: FileStarts,
+  skip_keys: SkipKeys,
+) -> List<Entry> {
   claim log.in_order(result)
 
   // Nothing is made up, and whatever one file has is still there, at least as many times.
@@ -87,15 +93,30 @@ pub fn merge(take entries: List<Entry>, file_starts: Starts, skip_keys: SkipKeys
   merged
 }
 
-// A file may start partway through an instant. So in a tie, the files with earlier events for this
-// terminal come first, and the others follow in order of their starts. Apart from that, the files
-// and lines keep their order.
-fn in_time_order(take entries: List<Entry>, file_starts: Starts) -> List<Entry> {
-  starts_here = Starts(entries)
+// Where an event goes among its terminal's, by these fields in turn. A file may start partway
+// through an instant, so in a tie the files with earlier events for this terminal come first, and
+// the newcomers follow in order of their starts.
+data Place {
+  at: Moment,
+  is_newcomer: Bool,
+  file_start: Moment = Moment.epoch(),  // Only a newcomer's is given, so the others all tie.
+}
+
+Place is Ordered
+
+// Events with the same place keep the order of their files and lines.
+fn in_time_order(take entries: List<Entry>, file_starts: FileStarts) -> List<Entry> {
+  var first_events = Map<Size, Moment>()  // These are for this terminal alone.
+  keep_earliest(edit first_events, entries)
+
   var sorted = entries
   sorted.sort_by(entry => {
     (at, file) = (entry.at.moment, entry.origin.file)
-    if starts_here.of_file(file) < at { (at, 0, at) } else { (at, 1, file_starts.of_file(file)) }
+    if first_events.get(file) == at {
+      Place { at, is_newcomer: true, file_start: file_starts.of_file(file) }
+    } else {
+      Place { at, is_newcomer: false }
+    }
   })
 
   sorted

@@ -36,7 +36,7 @@ fn entry(file: Size, ms: Int, action: Action) -> Entry {
 
 // Merges the events of a fleet's only terminal.
 fn merge_alone(entries: [Entry], skip_keys: [Text] = []) -> List<Entry> {
-  merge(entries, Starts(entries), Set.of(skip_keys))
+  merge(entries, FileStarts(entries), Set.of(skip_keys))
 }
 
 test "two events at one instant in two files count as one only if they're the same" {
