@@ -69,8 +69,8 @@ pub fn Announcement.missed_labels(self) -> List<Text> {
   })
 }
 
-// The terminal cut it off or dropped it, with an important word missing.
-pub spec fn is_terminals_loss(announcement: Announcement) -> Bool {
+// A loss is an announcement that the terminal cut off or dropped, with an important word missing.
+pub spec fn counts_as_loss(announcement: Announcement) -> Bool {
   announcement.verdict.outcome is :cut_off(:terminal) | :dropped(:terminal)
     and any _, numbers in announcement.script.important {
       any number in numbers { number > announcement.verdict.words_heard }
@@ -79,7 +79,7 @@ pub spec fn is_terminals_loss(announcement: Announcement) -> Bool {
 
 // It has a cause and a recovery exactly when the ranking counts it.
 pub spec fn agrees_with_ranking(announcement: Announcement) -> Bool {
-  (announcement.loss is not none) == is_terminals_loss(announcement)
+  (announcement.loss is not none) == counts_as_loss(announcement)
 }
 
 pub data Loss { cause: Cause, recovery: Recovery }

@@ -1,13 +1,13 @@
 // Explains each loss, which is an announcement whose important words the terminal left unspoken.
 import ./cause_search { Culprits }
-import ./history { Announcement, Loss, Recovery, agrees_with_ranking, is_terminals_loss }
+import ./history { Announcement, Loss, Recovery, agrees_with_ranking, counts_as_loss }
 import ./log { Entry, SkipKeys }
 import ./recovery { Retries }
 import ./settings { Settings }
 import ./speech { Timeline }
 
 fn is_loss(announcement: Announcement) -> Bool {
-  claim result == is_terminals_loss(announcement)
+  claim result == counts_as_loss(announcement)
 
   announcement.verdict.outcome is :cut_off(:terminal) | :dropped(:terminal)
     and announcement.verdict.words_heard < announcement.script.last_important_word()

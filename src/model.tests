@@ -147,14 +147,14 @@ fn lost_voice(lines: [Line], turns: [Turn], queued: Size, position: Int) -> Int?
 }
 
 // Says whether another announcement has had the voice since before this line's instant.
-fn is_drowned(lines: [Line], turns: [Turn], queued: Size, position: Int) -> Bool {
+fn is_silenced(lines: [Line], turns: [Turn], queued: Size, position: Int) -> Bool {
   lost_voice(lines, turns, queued, position) is some(lost) and lost < lines[position].at
 }
 
-fn undrowned_lines(lines: [Line], turns: [Turn], queued: Size, end: Int) -> List<Line> {
+fn unsilenced_lines(lines: [Line], turns: [Turn], queued: Size, end: Int) -> List<Line> {
   var found = List<Line>()
   for position in queued..end {
-    if not is_drowned(lines, turns, queued, position) { found.push(lines[position]) }
+    if not is_silenced(lines, turns, queued, position) { found.push(lines[position]) }
   }
 
   found
@@ -162,14 +162,14 @@ fn undrowned_lines(lines: [Line], turns: [Turn], queued: Size, end: Int) -> List
 
 // Returns the first line before `end` at which an announcement had the voice back, with a word that
 // was talked over since it last started.
-fn gap(lines: [Line], turns: [Turn], queued: Size, end: Int) -> Int? {
+fn first_break(lines: [Line], turns: [Turn], queued: Size, end: Int) -> Int? {
   for turn in turns {
     if turn.queued != queued or turn.position >= end { continue }
     for position in reverse queued..=turn.position {
       if lines[position].event == :started(turn.id) { break }
       words = lines[position].speech(turn.id) else continue
-      if is_drowned(lines, turns, queued, position)
-          and words > most_words(undrowned_lines(lines, turns, queued, position), turn.id) {
+      if is_silenced(lines, turns, queued, position)
+          and words > most_words(unsilenced_lines(lines, turns, queued, position), turn.id) {
         return turn.position
       }
     }
@@ -180,7 +180,7 @@ fn gap(lines: [Line], turns: [Turn], queued: Size, end: Int) -> Int? {
 
 // Returns the lines before `end` at which an announcement could be heard.
 fn audible_lines(lines: [Line], turns: [Turn], queued: Size, end: Int) -> List<Line> {
-  undrowned_lines(lines, turns, queued, gap(lines, turns, queued, end) else end)
+  unsilenced_lines(lines, turns, queued, first_break(lines, turns, queued, end) else end)
 }
 
 // Returns the lines before `end`, from the last start at which it hadn't yet been heard in full.
@@ -222,7 +222,8 @@ fn blame_for_drop(lines: [Line], queued_at: Int, dropped_at: Int) -> speech.Blam
   :terminal
 }
 
-fn unexplained(words_heard: Int, is_late: Bool) -> Told {
+// What's told of an announcement if no interruption counts for it.
+fn uninterrupted(words_heard: Int, is_late: Bool) -> Told {
   Told { outcome: if words_heard == 3 { :completed } else { :unknown }, words_heard, is_late }
 }
 
@@ -256,13 +257,13 @@ fn model(lines: [Line], turns: [Turn], queued: Size, id: Id) -> Told {
 
   end = queued + 1 + open.size
   audible = audible_lines(lines, turns, queued, end)
-  if gap(lines, turns, queued, end) is not none {
-    return unexplained(most_words(audible, id), is_late)
+  if first_break(lines, turns, queued, end) is not none {
+    return uninterrupted(most_words(audible, id), is_late)
   }
 
-  stop_position = stop else return unexplained(most_words(audible, id), is_late)
+  stop_position = stop else return uninterrupted(most_words(audible, id), is_late)
   if first is none {
-    if life.any(line => line.speech(id) is not none) { return unexplained(0, is_late) }
+    if life.any(line => line.speech(id) is not none) { return uninterrupted(0, is_late) }
     blame = blame_for_drop(lines, lines[queued].at, life[stop_position].at)
     return Told { outcome: :dropped(blame), words_heard: 0, is_late }
   }
@@ -272,7 +273,7 @@ fn model(lines: [Line], turns: [Turn], queued: Size, id: Id) -> Told {
   if fell_silent < logged {
     spoken = most_words(audible, id)
     is_named = life.any(line => line.event == :interrupted(id))
-    if spoken == 3 or not is_named { return unexplained(spoken, is_late) }
+    if spoken == 3 or not is_named { return uninterrupted(spoken, is_late) }
   }
 
   words_heard = most_words(audible.filter(line => line.at < fell_silent), id)

@@ -12,7 +12,7 @@ import ./voice { Voice }
 type Queue {
   tracked: List<Tracked> = [],
   by_id: Map<Text, Size> = Map(),
-  cleared: Size = 0,  // The announcements before this position have met a flush or a restart.
+  swept: Size = 0,  // The announcements before this position have met a flush or a restart.
   voice: Voice = Voice(),
   sequence: Size = 0,  // This counts the events so far.
 }
@@ -214,13 +214,13 @@ fn Queue.interrupt(edit self, id: Str, at: Stamp) {
 
 // Interrupts what's being spoken and all that's waiting.
 fn Queue.flush(edit self, at: Stamp) {
-  for edit tracked in @tracked[@cleared..] { tracked.flush(at, @sequence) }
-  @cleared = @tracked.size
+  for edit tracked in @tracked[@swept..] { tracked.flush(at, @sequence) }
+  @swept = @tracked.size
 }
 
 // The end of the log may have been lost in a crash, so this doesn't count as an interruption.
 fn Queue.restart(edit self) {
-  for edit tracked in @tracked[@cleared..] { tracked.lose() }
-  @cleared = @tracked.size
+  for edit tracked in @tracked[@swept..] { tracked.lose() }
+  @swept = @tracked.size
   @by_id = Map()
 }

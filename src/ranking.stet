@@ -1,5 +1,5 @@
 // Ranks the prompts by how often the terminal left their important words unspoken.
-import ./history { Announcement, is_terminals_loss }
+import ./history { Announcement, counts_as_loss }
 import ./page { Page }
 import ./recovery { Recoveries }
 import ./speech { Outcome }
@@ -13,8 +13,9 @@ spec fn misses(announcement: Announcement, label: Str) -> Bool {
     and any number in numbers { number > announcement.verdict.words_heard }
 }
 
-// It ended this way with an important word missing.
-spec fn is_loss(announcement: Announcement, outcome: Outcome) -> Bool {
+// It ended this way with an important word missing, which is only a loss if the terminal is to
+// blame.
+spec fn falls_short(announcement: Announcement, outcome: Outcome) -> Bool {
   announcement.verdict.outcome == outcome and any _, numbers in announcement.script.important {
     any number in numbers { number > announcement.verdict.words_heard }
   }
@@ -27,12 +28,12 @@ spec fn loses_label(announcement: Announcement, label: Str) -> Bool {
 
 fn fate_of(announcement: Announcement) -> Fate {
   // The terminal is blamed exactly when it cut off or dropped an important word.
-  claim (result is :cut_off | :dropped) == is_terminals_loss(announcement)
-  claim (result is :cut_off) == is_loss(announcement, :cut_off(:terminal))
-  claim (result is :dropped) == is_loss(announcement, :dropped(:terminal))
-  claim (result is :skipped) == is_loss(announcement, :cut_off(:vendor))
-  claim (result is :cleared) == is_loss(announcement, :dropped(:vendor))
-  claim (result is :unknown) == is_loss(announcement, :unknown)
+  claim (result is :cut_off | :dropped) == counts_as_loss(announcement)
+  claim (result is :cut_off) == falls_short(announcement, :cut_off(:terminal))
+  claim (result is :dropped) == falls_short(announcement, :dropped(:terminal))
+  claim (result is :skipped) == falls_short(announcement, :cut_off(:vendor))
+  claim (result is :cleared) == falls_short(announcement, :dropped(:vendor))
+  claim (result is :unknown) == falls_short(announcement, :unknown)
 
   if announcement.missed_labels().is_empty() { return :heard }
   match announcement.verdict.outcome {
@@ -64,13 +65,13 @@ spec fn Tally.times_lost(self, label: Str) -> Int { @labels.get(label) else 0 }
 
 fn Tally.add(edit self, announcement: Announcement) {
   proved require every label: Text { @times_lost(label) <= @total }
-  claim @unspoken() == (old self).unspoken() + Int(is_terminals_loss(announcement))
+  claim @unspoken() == (old self).unspoken() + Int(counts_as_loss(announcement))
   claim @total == old @total + 1
-  claim @cut_off == old @cut_off + Int(is_loss(announcement, :cut_off(:terminal)))
-  claim @dropped == old @dropped + Int(is_loss(announcement, :dropped(:terminal)))
-  claim @skipped == old @skipped + Int(is_loss(announcement, :cut_off(:vendor)))
-  claim @cleared == old @cleared + Int(is_loss(announcement, :dropped(:vendor)))
-  claim @unknown == old @unknown + Int(is_loss(announcement, :unknown))
+  claim @cut_off == old @cut_off + Int(falls_short(announcement, :cut_off(:terminal)))
+  claim @dropped == old @dropped + Int(falls_short(announcement, :dropped(:terminal)))
+  claim @skipped == old @skipped + Int(falls_short(announcement, :cut_off(:vendor)))
+  claim @cleared == old @cleared + Int(falls_short(announcement, :dropped(:vendor)))
+  claim @unknown == old @unknown + Int(falls_short(announcement, :unknown))
   claim @late == old @late + Int(announcement.late_wait is not none)
   claim every label: Text {
     @times_lost(label) == (old self).times_lost(label) + Int(loses_label(announcement, label))
@@ -104,7 +105,7 @@ fn Tally.add(edit self, announcement: Announcement) {
 data Row { prompt: Text, tally: Tally }
 
 pub spec fn losses(announcements: [read Announcement], prompt: Str) -> Int {
-  announcements.count(each_one => each_one.script.prompt == prompt and is_terminals_loss(each_one))
+  announcements.count(each_one => each_one.script.prompt == prompt and counts_as_loss(each_one))
 }
 
 spec fn counts_for(announcement: Announcement, prompt: Str) -> Bool {
@@ -114,15 +115,18 @@ spec fn counts_for(announcement: Announcement, prompt: Str) -> Bool {
 // Every number in the tally is right for this prompt.
 spec fn Tally.describes(self, announcements: [read Announcement], prompt: Str) -> Bool {
   @total == announcements.count(one => counts_for(one, prompt))
-    and @cut_off
-      == announcements.count(one => counts_for(one, prompt) and is_loss(one, :cut_off(:terminal)))
-    and @dropped
-      == announcements.count(one => counts_for(one, prompt) and is_loss(one, :dropped(:terminal)))
+    and @cut_off == announcements.count(
+      one => counts_for(one, prompt) and falls_short(one, :cut_off(:terminal))
+    )
+    and @dropped == announcements.count(
+      one => counts_for(one, prompt) and falls_short(one, :dropped(:terminal))
+    )
     and @skipped
-      == announcements.count(one => counts_for(one, prompt) and is_loss(one, :cut_off(:vendor)))
+      == announcements.count(one => counts_for(one, prompt) and falls_short(one, :cut_off(:vendor)))
     and @cleared
-      == announcements.count(one => counts_for(one, prompt) and is_loss(one, :dropped(:vendor)))
-    and @unknown == announcements.count(one => counts_for(one, prompt) and is_loss(one, :unknown))
+      == announcements.count(one => counts_for(one, prompt) and falls_short(one, :dropped(:vendor)))
+    and @unknown
+      == announcements.count(one => counts_for(one, prompt) and falls_short(one, :unknown))
     and @late == announcements.count(one => counts_for(one, prompt) and one.late_wait is not none)
     and every label: Text {
       @times_lost(label)
@@ -134,12 +138,6 @@ spec fn Tally.describes(self, announcements: [read Announcement], prompt: Str) -
 fn rank(announcements: [read Announcement]) -> List<Row> {
   claim every i in 1..result.size { result[i - 1].tally.unspoken() >= result[i].tally.unspoken() }
   claim every row in result { row.tally.unspoken() == losses(announcements, row.prompt) }
-  claim every announcement in announcements {
-    if is_terminals_loss(announcement) {
-      any row in result { row.prompt == announcement.script.prompt }
-    }
-  }
-
   claim every row in result { row.tally.describes(announcements, row.prompt) }
 
   // A prompt has one row if any of its announcements has important words, and otherwise none.

@@ -111,10 +111,10 @@ test "an interruption that's logged just after the next start still counts" {
 const overtaken = "0 queued a; 100 started a; 400 word a 1; 500 queued b; 500 started b"
 
 test "words that end while another announcement has the voice weren't heard" {
-  drowned = "{overtaken}; 800 word a 2; 1100 word a 3"
-  expect told("{drowned}; 1200 interrupted a; 1500 finished b")
+  talked_over = "{overtaken}; 800 word a 2; 1100 word a 3"
+  expect told("{talked_over}; 1200 interrupted a; 1500 finished b")
     == "cut_off(terminal) 1; completed 3"
-  expect told("{drowned}; 1500 finished b") == "unknown 1; completed 3"
+  expect told("{talked_over}; 1500 finished b") == "unknown 1; completed 3"
 }
 
 // Where the log has a word's end. One that's echoed ends before an alert, and again during it.
@@ -148,11 +148,12 @@ test "wherever the alerts fall, what's heard stops at the first word that was ta
 }
 
 test "a new start lets a word that was talked over be heard, unless it went on without one" {
-  drowned = "{overtaken}; 600 word a 2; 700 finished b"
+  talked_over = "{overtaken}; 600 word a 2; 700 finished b"
   again = "900 started a; 1800 finished a"
   complaint = "announcement a starts again without being queued again"
-  expect told("{drowned}; {again}") == "completed 3; completed 3; line 8: {complaint}"
-  expect told("{drowned}; 800 word a 3; {again}") == "unknown 1; completed 3; line 9: {complaint}"
+  expect told("{talked_over}; {again}") == "completed 3; completed 3; line 8: {complaint}"
+  expect told("{talked_over}; 800 word a 3; {again}")
+    == "unknown 1; completed 3; line 9: {complaint}"
 }
 
 test "an announcement that ends at the instant that the next one starts is completed" {
