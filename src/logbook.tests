@@ -9,7 +9,7 @@ type Line = event(terminal: Few, ms: Few, hours: Few) | torn(terminal: Few, ms: 
 fn Line.text(self) -> Text {
   match self {
     :event(terminal, ms, hours) => story.log_text("{ms} flushed", "T{terminal}", hours * 60)
-    :torn(terminal, ms) => story.log_text("{ms} started", "T{terminal}")
+    :torn(terminal, ms) => story.log_text("{ms} started a", "T{terminal}").replace(`,"id":"a"`, "")
     :blank => ""
   }
 }

@@ -1,4 +1,4 @@
-fn ms(n: Int) -> Moment { Moment.epoch() + Duration.from_ms(n) }
+import ./story { ms }
 
 // Three words that begin at 1000 ms, and of which the log has these finishing times.
 fn speaking(word_ends: [Int], stop: Stop?) -> Evidence {
