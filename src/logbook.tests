@@ -1,7 +1,5 @@
-import random
+import ./pieces { Few, Pressed, Step, cut_and_shuffle }
 import ./story
-
-type Few = Int where 0 <= it <= 2
 
 // A well-formed line gives its terminal, its time in milliseconds, and its offset in hours.
 type Line = event(terminal: Few, ms: Few, hours: Few) | torn(terminal: Few, ms: Few) | blank
@@ -44,9 +42,6 @@ test "a good line is reported exactly when its terminal's clock went back in its
   expect findings.problems.map(problem => problem.origin) == expected
 }
 
-// A line of a fleet's log. No two have the same key, so the keys show the merged order.
-data Pressed { terminal: Few, ms: Int, key: Text, is_torn: Bool = false }
-
 fn merged_keys(files: [List<Pressed>]) -> List<Text> {
   var book = Logbook()
   for file, lines in files {
@@ -61,32 +56,13 @@ fn merged_keys(files: [List<Pressed>]) -> List<Text> {
   terminals.flat_map(terminal => terminal.history.keys.map(key => "{key.press.key}"))
 }
 
-// How a line of a fleet's log follows the line before it.
-data Step { terminal: Few, is_tie: Bool, starts_file: Bool }
-
 test "a fleet's log that's cut into files comes back in order, however they overlap or are named" (
   steps: List<Step>,
   overlap: Few,
   seed: u64,
 ) {
-  var whole: List<Pressed> = [Pressed { terminal: 0, ms: 0, key: "0" }]
-  var starts: List<Size> = [0], ms = 0
-  for step in steps {
-    if not step.is_tie { ms += 1 }
-
-    // Of two files that start at one instant, only the command line says which is older.
-    if step.starts_file and ms > whole[starts[starts.size - 1]].ms { starts.push(whole.size) }
-    whole.push(Pressed { terminal: step.terminal, ms, key: "{whole.size}" })
-  }
-
-  var pieces = List.filled_by(starts.size, i => {
-    end = starts.get(i + 1) else whole.size
-    copy whole[starts[i]..min(end + overlap, whole.size)]
-  })
-
-  var rng = random.new(seed)
-  rng.shuffle(edit pieces)
-  expect merged_keys(pieces) == whole.sorted_by(line => line.terminal).map(line => line.key)
+  (whole, files) = cut_and_shuffle(steps, overlap, seed)
+  expect merged_keys(files) == whole.sorted_by(line => line.terminal).map(line => line.key)
 }
 
 test "ties go by earlier events for the terminal, then by the files' starts, and then as named" (

@@ -1,5 +1,5 @@
-import random
 import ./log { Origin, Script }
+import ./pieces { Few, Step, cut_and_shuffle }
 import ./stamp { Stamp }
 import ./story
 
@@ -79,8 +79,6 @@ test "a file that has a skip under another name still gives the order of the oth
   expect_order(["key next", "key skip; key next"], ["next"], "key skip; key next")
 }
 
-type Few = Int where 0 <= it <= 2
-
 // Says whether the file has each event of this instant as many times as any other file does.
 fn has_all(files: [List<(Few, Few)>], file: Int, ms: Int) -> Bool {
   files.all(other => other.all(line => {
@@ -132,38 +130,22 @@ test "a log and a partial copy of it merge to that log, in either order" (lines:
   }
 }
 
-// How a line of one terminal's log follows the line before it.
-data Step { is_tie: Bool, starts_file: Bool }
-
 test "a log that's cut into files comes back in order, however they overlap or are named" (
   steps: List<Step>,
   overlap: Few,
   seed: u64,
 ) {
-  var whole: List<Entry> = [entry(0, 0, :restarted)], starts: List<Size> = [0], ms = 0
-  for step in steps {
-    if not step.is_tie { ms += 1 }
-
-    // Of two files that start at one instant, only the command line says which is older.
-    latest_start = whole[starts[starts.size - 1]].at.moment
-    if step.starts_file and story.ms(ms) > latest_start { starts.push(whole.size) }
-    whole.push(entry(0, ms, story.action("key {whole.size}")))
-  }
-
-  var pieces = List.filled_by(starts.size, i => {
-    end = starts.get(i + 1) else whole.size
-    copy whole[starts[i]..min(end + overlap, whole.size)]
-  })
-
-  var rng = random.new(seed), entries = List<Entry>()
-  rng.shuffle(edit pieces)
-  for file, piece in pieces {
-    for line in piece {
-      entries.push(Entry { ..line, origin: Origin { file, line: 1 } })
+  // The lines are all taken as one terminal's.
+  (whole, files) = cut_and_shuffle(steps, overlap, seed)
+  var entries = List<Entry>()
+  for file, lines in files {
+    for line in lines {
+      entries.push(entry(file, line.ms, story.action("key {line.key}")))
     }
   }
 
-  expect merge_alone(entries).map(kept => kept.action) == whole.map(line => line.action)
+  expect merge_alone(entries).map(kept => kept.action)
+    == whole.map(line => story.action("key {line.key}"))
 }
 
 test "a stuck clock doesn't make merging slow" {
