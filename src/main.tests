@@ -9,13 +9,6 @@ fn with_tool(scene: fn()) {
   scenarios.run(main, autostart: false, files: [("morning", morning_log)], scene)
 }
 
-// Returns a line of terminal T1's log, at this many seconds past 09:00 UTC.
-fn event(seconds: Str, fields: Str) -> Text {
-  `{"at":"2027-01-05T09:00:` + seconds + `Z","terminal":"T1",` + fields + "}\n"
-}
-
-fn key(seconds: Str, name: Str) -> Text { event(seconds, `"event":"key","key":"` + name + `"`) }
-
 fn transcript_of(input: Str) -> CommandResult { run_command("--show transcripts", input: input) }
 
 // Runs the program on day.jsonl, which tells these stories one after another.
@@ -24,7 +17,7 @@ fn run_on(options: Str, stories: [Str]) -> CommandResult {
   run_command("{options} day.jsonl")
 }
 
-const t1_heading = "Transcript of T1, 2027-01-05 (UTC+00:00)\n"
+const madrid_heading = "Transcript of madrid-14, 2027-01-05 (UTC+01:00)\n"
 
 test "the sample log gives the sample report, from a file or standard input" with scenarios {
   with_tool(() => {
@@ -60,17 +53,17 @@ test "an event that's in two logs counts once, but twice in one log counts twice
     arguments = each("first second", "second first", "morning morning")
     expect run_command(arguments) == CommandResult { stdout: morning_report }
 
-    write_file("twice", key("01", "5").repeat(2))
+    write_file("twice", log_text("1000 key 5; 1000 key 5"))
     expect run_command("twice twice --show transcripts").stdout
-      == t1_heading + "  09:00:01.000 key 5\n".repeat(2)
+      == madrid_heading + "  09:30:01.000 key 5\n".repeat(2)
   })
 }
 
 test "times are compared as instants, and shown as the log has them" with scenarios {
   with_tool(() => {
-    log = key("02", "b") + key("01", "a").replace("05T09:00:01Z", "04T23:00:01-10:00")
+    log = log_text("2000 key b") + log_text("1000 key a", offset: -600)
     expect transcript_of(log).stdout
-      == "Transcript of T1, 2027-01-04 (UTC-10:00)\n  23:00:01.000 key a\n\n{t1_heading}  09:00:02.000 key b\n"
+      == "Transcript of madrid-14, 2027-01-04 (UTC-10:00)\n  22:30:01.000 key a\n\n{madrid_heading}  09:30:02.000 key b\n"
   })
 }
 
@@ -98,10 +91,10 @@ test "a shorter gap splits an episode" with scenarios {
 
 test "bad lines are named, and the rest is still reported" with scenarios {
   with_tool(() => {
-    log = event("00", `"event":"finished","id":"z"`) + "\n" + key("01", "5") + `{"at":`
+    log = log_text("0 finished z") + "\n" + log_text("1000 key 5") + `{"at":`
     expect transcript_of(log) == CommandResult {
       exit_code: 1,
-      stdout: "{t1_heading}  09:00:01.000 key 5\n",
+      stdout: "{madrid_heading}  09:30:01.000 key 5\n",
       stderr: """
         heard: standard input:1: announcement z wasn't queued earlier in the log
         heard: standard input:4: must be JSON, but ends too soon
@@ -116,20 +109,18 @@ test "bad lines are named, and the rest is still reported" with scenarios {
 
 test "terminals share neither ids, flushes nor skips" with scenarios {
   with_tool(() => {
-    speaking = event("00", `"event":"queued","id":"a","prompt":"p","text":"dos euros"`)
-      + event("01", `"event":"started","id":"a"`)
-
-    other = speaking + key("02", "skip") + event("03", `"event":"finished","id":"a"`)
-    log = other.replace("T1", "T2") + speaking + event("02", `"event":"flushed"`)
+    speaking = "0 queued a battery; 1000 started a"
+    log = log_text("{speaking}; 2000 key skip; 3000 finished a", "sevilla-3")
+      + log_text("{speaking}; 2000 flushed")
     expect transcript_of(log) == CommandResult {
       stdout: """
-        Transcript of T1, 2027-01-05 (UTC+00:00)
-          09:00:01.000 nothing heard (p a, cut off by the terminal)
-            not heard: "dos euros"
+        Transcript of madrid-14, 2027-01-05 (UTC+01:00)
+          09:30:01.000 nothing heard (battery a, cut off by the terminal)
+            not heard: "Batería baja"
 
-        Transcript of T2, 2027-01-05 (UTC+00:00)
-          09:00:01.000 "dos euros" (p a, completed)
-          09:00:02.000 key skip
+        Transcript of sevilla-3, 2027-01-05 (UTC+01:00)
+          09:30:01.000 "Batería baja" (battery a, completed)
+          09:30:02.000 key skip
 
         """,
     }
@@ -179,8 +170,8 @@ test "a log that can't be read gives no report" with scenarios {
 
 test "a log can't forge a line or control the screen" with scenarios {
   with_tool(() => {
-    expect transcript_of(key("01", `a\nb\u001b[2J`)).stdout
-      == "{t1_heading}  09:00:01.000 key a\u{fffd}b\u{fffd}[2J\n"
+    expect transcript_of(log_text(`1000 key a\nb\u001b[2J`)).stdout
+      == "{madrid_heading}  09:30:01.000 key a\u{fffd}b\u{fffd}[2J\n"
   })
 }
 
