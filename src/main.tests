@@ -1,69 +1,31 @@
-// These tests run the real main on a simulated machine.
+// These tests run the real main on a simulated machine. The ones here are about the command as a
+// whole. Those about one subject are in end_to_end/, and share the helpers below.
 import server/scenarios { CommandResult, run_command, write_file }
 import ./story { log_text }
 
-const morning_log: Str = embed "../examples/morning.jsonl"
-const morning_report: Str = embed "../examples/morning.txt"
+pub const morning_log: Str = embed "../examples/morning.jsonl"
+pub const morning_report: Str = embed "../examples/morning.txt"
 
-fn with_tool(scene: fn()) {
+pub fn with_tool(scene: fn()) {
   scenarios.run(main, autostart: false, files: [("morning", morning_log)], scene)
 }
 
-fn transcript_of(input: Str) -> CommandResult { run_command("--show transcripts", input: input) }
+pub fn transcript_of(input: Str) -> CommandResult {
+  run_command("--show transcripts", input: input)
+}
 
 // Runs the program on day.jsonl, which tells these stories one after another.
-fn run_on(options: Str, stories: [Str]) -> CommandResult {
+pub fn run_on(options: Str, stories: [Str]) -> CommandResult {
   write_file("day.jsonl", log_text(stories.join("; ")))
   run_command("{options} day.jsonl")
 }
 
-const madrid_heading = "Transcript of madrid-14, 2027-01-05 (UTC+01:00)\n"
+pub const madrid_heading = "Transcript of madrid-14, 2027-01-05 (UTC+01:00)\n"
 
 test "the sample log gives the sample report, from a file or standard input" with scenarios {
   with_tool(() => {
     expect run_command("morning") == CommandResult { stdout: morning_report }
     expect run_command("", input: morning_log) == CommandResult { stdout: morning_report }
-  })
-}
-
-test "logs are merged by time, in whatever order they're named" with scenarios {
-  with_tool(() => {
-    lines = morning_log.lines()
-    write_file("first", lines[..5].join("\n"))
-    write_file("second", lines[5..].join("\r\n"))
-    expect run_command("second first") == CommandResult { stdout: morning_report }
-  })
-}
-
-test "a flush stays before its replacement when the newer log is named first" with scenarios {
-  with_tool(() => {
-    // The eighth line is a flush, and the ninth is queued at the same instant.
-    lines = morning_log.lines()
-    write_file("older", lines[..each(8, 15)].join("\n"))
-    write_file("newer", lines[8..].join("\n"))
-    expect run_command("newer older") == CommandResult { stdout: morning_report }
-  })
-}
-
-test "an event that's in two logs counts once, but twice in one log counts twice" with scenarios {
-  with_tool(() => {
-    lines = morning_log.lines()
-    write_file("first", lines[..15].join("\n"))
-    write_file("second", lines[5..].join("\n"))
-    arguments = each("first second", "second first", "morning morning")
-    expect run_command(arguments) == CommandResult { stdout: morning_report }
-
-    write_file("twice", log_text("1000 key 5; 1000 key 5"))
-    expect run_command("twice twice --show transcripts").stdout
-      == madrid_heading + "  09:30:01.000 key 5\n".repeat(2)
-  })
-}
-
-test "times are compared as instants, and shown as the log has them" with scenarios {
-  with_tool(() => {
-    log = log_text("2000 key b") + log_text("1000 key a", offset: -600)
-    expect transcript_of(log).stdout
-      == "Transcript of madrid-14, 2027-01-04 (UTC-10:00)\n  22:30:01.000 key a\n\n{madrid_heading}  09:30:02.000 key b\n"
   })
 }
 
@@ -89,24 +51,6 @@ test "a shorter gap splits an episode" with scenarios {
   })
 }
 
-test "bad lines are named, and the rest is still reported" with scenarios {
-  with_tool(() => {
-    log = log_text("0 finished z") + "\n" + log_text("1000 key 5") + `{"at":`
-    expect transcript_of(log) == CommandResult {
-      exit_code: 1,
-      stdout: "{madrid_heading}  09:30:01.000 key 5\n",
-      stderr: """
-        heard: standard input:1: announcement z wasn't queued earlier in the log
-        heard: standard input:4: must be JSON, but ends too soon
-
-        """,
-    }
-
-    write_file("bad", "[]")
-    expect run_command("morning bad").stderr == "heard: bad:1: must be an object\n"
-  })
-}
-
 test "terminals share neither ids, flushes nor skips" with scenarios {
   with_tool(() => {
     speaking = "0 queued a battery; 1000 started a"
@@ -124,13 +68,6 @@ test "terminals share neither ids, flushes nor skips" with scenarios {
 
         """,
     }
-  })
-}
-
-test "the summary says when lines were bad" with scenarios {
-  with_tool(() => {
-    expect run_command("--show summary", input: "?\n?").stdout
-      .ends_with("The logs have a problem on 2 lines, so this report may be incomplete.\n")
   })
 }
 
@@ -320,134 +257,6 @@ test "the summary and the ranking keep the two kinds of drop apart" with scenari
             how: cut off by the terminal (1), dropped by the terminal (1)
             afterward: not recovered (2)
             not counted: skipped by the vendor (1), dropped by the vendor's skip (2), unknown (1)
-
-          """,
-      }
-  })
-}
-
-test "a clock that's set back is reported, and the line is still used" with scenarios {
-  with_tool(() => {
-    expect run_on("--show summary --show transcripts", [
-      "0 queued a total; 100 started a; 400 word a 1; 1500 interrupted a",
-      "600 word a 3; 700 key scan",
-    ])
-      == CommandResult {
-        exit_code: 1,
-        stdout: """
-          Summary of 1 announcement on 1 terminal
-            completed: 1
-            cut off by the terminal: 0
-            cut off by the vendor's skip: 0
-            dropped by the terminal: 0
-            dropped by the vendor's skip: 0
-            unknown: 0
-          Of these, 0 started late.
-          The logs have a problem on 1 line, so this report may be incomplete.
-
-          Transcript of madrid-14, 2027-01-05 (UTC+01:00)
-            09:30:00.100 "Total dos euros" (total a, completed)
-            09:30:00.700 key scan
-
-          """,
-        stderr: "heard: day.jsonl:5: the time is earlier than on this terminal's previous line\n",
-      }
-  })
-}
-
-test "another file, terminal or offset isn't a clock that's set back" with scenarios {
-  with_tool(() => {
-    sale = "0 queued a total; 100 started a; 1100 finished a"
-    write_file("old.jsonl", log_text(sale))
-    write_file(
-      "new.jsonl",
-      log_text("5000 queued b total; 5000 started b")
-        + log_text(sale, terminal: "cádiz-2")
-        + log_text("6000 finished b", offset: 0),
-    )
-
-    expect run_command("--show summary new.jsonl old.jsonl") == CommandResult {
-      stdout: """
-        Summary of 3 announcements on 2 terminals
-          completed: 3
-          cut off by the terminal: 0
-          cut off by the vendor's skip: 0
-          dropped by the terminal: 0
-          dropped by the vendor's skip: 0
-          unknown: 0
-        Of these, 0 started late.
-
-        """,
-    }
-  })
-}
-
-test "a line with two problems has both named, and counts once" with scenarios {
-  with_tool(() => {
-    write_file("other", "\n?")
-    found = run_on("--show summary other", ["2000 key scan; 1000 started z"])
-    expect found.stdout.ends_with(
-      "The logs have a problem on 2 lines, so this report may be incomplete.\n"
-    )
-    expect found.stderr == """
-      heard: other:2: must be JSON, but has a syntax error at byte 0
-      heard: day.jsonl:2: the time is earlier than on this terminal's previous line
-      heard: day.jsonl:2: announcement z wasn't queued earlier in the log
-
-      """
-  })
-}
-
-test "a word that implies a start is reported, and the outcome stands" with scenarios {
-  with_tool(() => {
-    expect run_on("--show summary --show transcripts", [
-      "0 queued a total; 3300 key skip; 3320 word a 1; 3325 word a 2; 3330 flushed",
-    ])
-      == CommandResult {
-        exit_code: 1,
-        stdout: """
-          Summary of 1 announcement on 1 terminal
-            completed: 0
-            cut off by the terminal: 1
-            cut off by the vendor's skip: 0
-            dropped by the terminal: 0
-            dropped by the vendor's skip: 0
-            unknown: 0
-          Of these, 0 started late.
-          The logs have a problem on 1 line, so this report may be incomplete.
-
-          Transcript of madrid-14, 2027-01-05 (UTC+01:00)
-            09:30:03.300 key skip
-            09:30:03.320 "Total dos" (total a, cut off by the terminal)
-              not heard: "euros" (important: amount)
-              cause: unexplained; recovery unknown
-
-          """,
-        stderr: "heard: day.jsonl:3: announcement a is spoken, but its start wasn't logged\n",
-      }
-  })
-}
-
-test "a finish can both set the clock back and imply a start" with scenarios {
-  with_tool(() => {
-    expect run_on("--show summary", ["0 queued a total; 2000 key scan; 1000 finished a"])
-      == CommandResult {
-        exit_code: 1,
-        stdout: """
-          Summary of 1 announcement on 1 terminal
-            completed: 1
-            cut off by the terminal: 0
-            cut off by the vendor's skip: 0
-            dropped by the terminal: 0
-            dropped by the vendor's skip: 0
-            unknown: 0
-          Of these, 0 started late.
-          The logs have a problem on 1 line, so this report may be incomplete.
-
-          """,
-        stderr: """
-          heard: day.jsonl:3: the time is earlier than on this terminal's previous line
-          heard: day.jsonl:3: announcement a is spoken, but its start wasn't logged
 
           """,
       }
@@ -1129,37 +938,6 @@ test "a named key is never a cause, even outside the skip window" with scenarios
   })
 }
 
-test "skips with different names are different events when logs are merged" with scenarios {
-  with_tool(() => {
-    overlap = "500 key next; 530 interrupted a1"
-    opening = "0 queued a1 total; 100 started a1; 430 word a1 1"
-    write_file("old.jsonl", log_text("{opening}; {overlap}; 900 key skip"))
-    write_file("new.jsonl", log_text("{overlap}; 900 key next; 5000 key scan"))
-    expect run_command("--show summary --show transcripts --skip-key next old.jsonl new.jsonl")
-      == CommandResult {
-        stdout: """
-          Summary of 1 announcement on 1 terminal
-            completed: 0
-            cut off by the terminal: 0
-            cut off by the vendor's skip: 1
-            dropped by the terminal: 0
-            dropped by the vendor's skip: 0
-            unknown: 0
-          Of these, 0 started late.
-
-          Transcript of madrid-14, 2027-01-05 (UTC+01:00)
-            09:30:00.100 "Total" (total a1, cut off by the vendor's skip)
-              not heard: "dos euros" (important: amount)
-            09:30:00.500 key next
-            09:30:00.900 key skip
-            09:30:00.900 key next
-            09:30:05.000 key scan
-
-          """,
-      }
-  })
-}
-
 test "a repeat request or a correction that also skips stays in its episode" with scenarios {
   with_tool(() => {
     expect run_on("--show episodes --skip-key repeat --skip-key correct --skip-key next", [
@@ -1340,56 +1118,5 @@ test "a flush that ties with the last word spares only what had finished first" 
 
           """,
       }
-  })
-}
-
-test "a copy whose flush is missing or torn doesn't move that flush" with scenarios {
-  with_tool(() => {
-    waiting = log_text("0 queued z battery")
-    flush = log_text("5000 flushed")
-    prize = log_text("5000 queued a prize; 5000 started a; 6500 finished a")
-    write_file("day", waiting + flush + prize)
-    write_file("extract", waiting + prize)
-    write_file("torn", waiting + flush.replace(`shed"}`, "") + prize)
-
-    ranked = """
-      Prompts whose important words most often went unspoken
-      1. prize: unspoken in 0 of 1 announcement
-      """
-
-    heard = """
-      Transcript of madrid-14, 2027-01-05 (UTC+01:00)
-        09:30:05.000 nothing heard (battery z, dropped by the terminal)
-          not heard: "Batería baja"
-        09:30:05.000 "Cupón premiado con veinte euros" (prize a, completed)
-
-      """
-
-    expect run_command("--show ranking --show transcripts extract day")
-      == CommandResult { stdout: "{ranked}\n\n{heard}" }
-
-    torn = run_command("--show transcripts torn day")
-    expect (torn.exit_code, torn.stdout) == (1, heard)
-    expect torn.stderr.starts_with("heard: torn:2: ")
-  })
-}
-
-test "a fleet's older file goes first, though it started on another terminal" with scenarios {
-  with_tool(() => {
-    write_file("older", log_text("-3600000 key scan", "sevilla-3") + log_text("0 flushed"))
-    write_file("newer", log_text("0 queued a prize; 0 started a; 1500 finished a"))
-    expect run_command("--show ranking --show transcripts newer older") == CommandResult {
-      stdout: """
-        Prompts whose important words most often went unspoken
-        1. prize: unspoken in 0 of 1 announcement
-
-        Transcript of madrid-14, 2027-01-05 (UTC+01:00)
-          09:30:00.000 "Cupón premiado con veinte euros" (prize a, completed)
-
-        Transcript of sevilla-3, 2027-01-05 (UTC+01:00)
-          08:30:00.000 key scan
-
-        """,
-    }
   })
 }
