@@ -59,6 +59,12 @@ test "the gap is measured from the end, however the announcement went wrong" {
   expect suspect_ids("{ends_at_5000}; 25001 key repeat") == [""]
 }
 
+test "speech after a drop doesn't make an announcement last longer" {
+  spoken = "0 queued a; 5000 flushed; 24000 started a; 24300 word a 1"
+  expect suspect_ids("{spoken}; 25000 key repeat") == ["a"]
+  expect suspect_ids("{spoken}; 25001 key repeat") == [""]
+}
+
 test "suspects are listed in the order in which they began or were dropped" {
   expect suspect_ids(
     "0 queued a; 0 queued b; 0 queued c; 10 started c; 20 interrupted b; 30 flushed; 40 key correct"

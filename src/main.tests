@@ -87,6 +87,10 @@ test "a log that can't be read gives no report" with scenarios {
   with_tool(() => {
     expect run_command("morning x")
       == CommandResult { exit_code: 2, stderr: "heard: \"x\": no such file or folder\n" }
+
+    write_file("log", log_text("0 key scan"))
+    expect run_command("log missing")
+      == CommandResult { exit_code: 2, stderr: "heard: \"missing\": no such file or folder\n" }
   })
 }
 

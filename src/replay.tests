@@ -260,6 +260,13 @@ test "events that contradict the log are reported" {
     == "unknown 0; line 3: announcement a is spoken after it was dropped, so its outcome is unknown"
 }
 
+test "a word past the text's end is reported, and otherwise ignored" {
+  complaint = "announcement a doesn't have that many words"
+  expect told("0 queued a; 900 word a 4; 1000 flushed")
+    == "dropped(terminal) 0; line 2: {complaint}"
+  expect told("0 queued a; 800 flushed; 900 word a 4") == "dropped(terminal) 0; line 3: {complaint}"
+}
+
 test "only a logged start can make an announcement late" {
   expect history_of("0 queued a; 2000 started a").announcements[0].late_wait is none
   expect history_of("0 queued a; 2001 started a").announcements[0].late_wait == 2001ms

@@ -247,3 +247,34 @@ test "a repeat request or a correction that also skips stays in its episode" wit
       }
   })
 }
+
+test "a file that has a skip under another name still gives the order of a tie" with scenarios {
+  with_tool(() => {
+    extract =
+      "0 queued z total; 5000 key next; 5000 queued a prize; 5000 started a; 6500 finished a"
+    write_file("extract", log_text(extract))
+    day = [
+      "0 queued z total; 5000 key skip; 5000 flushed; 5000 queued a prize; 5000 started a",
+      "6500 finished a",
+    ]
+
+    write_file("day", log_text(day.join("; ")))
+    expect run_command("--show ranking --show transcripts --skip-key next extract day")
+      == CommandResult {
+        stdout: """
+          Prompts whose important words most often went unspoken
+          1. prize: unspoken in 0 of 1 announcement
+          2. total: unspoken in 0 of 1 announcement
+            not counted: dropped by the vendor's skip (1)
+
+          Transcript of madrid-14, 2027-01-05 (UTC+01:00)
+            09:30:05.000 key skip
+            09:30:05.000 key next
+            09:30:05.000 nothing heard (total z, dropped by the vendor's skip)
+              not heard: "Total dos euros" (important: amount)
+            09:30:05.000 "Cupón premiado con veinte euros" (prize a, completed)
+
+          """,
+      }
+  })
+}

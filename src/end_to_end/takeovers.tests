@@ -1,5 +1,5 @@
 // What's heard of an announcement when an alert takes the voice from it.
-import server/scenarios { CommandResult, run_command }
+import server/scenarios { CommandResult, run_command, write_file }
 import ../main { run_on, with_tool }
 import ../story { log_text }
 
@@ -128,5 +128,58 @@ test "a late finish doesn't make up for a last word that was talked over" with s
 
           """,
       }
+  })
+}
+
+test "a second start undoes a talking-over or an unheard end, but not going on past one"
+    with scenarios {
+  with_tool(() => {
+    bilbao = [
+      "0 queued a total; 10 started a; 300 word a 1; 350 queued b battery; 400 started b",
+      "600 word a 2; 1000 finished b; 1100 started a; 2100 finished a",
+    ]
+
+    lugo = [
+      "0 queued a total; 10 started a; 300 word a 1; 350 queued b battery; 400 started b",
+      "600 word a 2; 1000 finished b; 1050 word a 3; 1100 started a; 2100 finished a",
+    ]
+
+    soria = [
+      "0 queued a total; 10 started a; 300 word a 1; 350 queued b battery; 400 started b",
+      "900 finished a; 1000 finished b; 1100 started a; 1400 word a 1; 1700 word a 2",
+      "1800 flushed; 30000 key scan",
+    ]
+
+    log = log_text(bilbao.join("; "), "bilbao-1")
+      + log_text(lugo.join("; "), "lugo-2")
+      + log_text(soria.join("; "), "soria-3")
+    write_file("log", log)
+    expect run_command("--show transcripts log") == CommandResult {
+      exit_code: 1,
+      stdout: """
+        Transcript of bilbao-1, 2027-01-05 (UTC+01:00)
+          09:30:00.010 "Total dos euros" (total a, completed)
+          09:30:00.400 "Batería baja" (battery b, completed)
+
+        Transcript of lugo-2, 2027-01-05 (UTC+01:00)
+          09:30:00.010 "Total" (total a, unknown)
+            not confirmed: "dos euros" (important: amount)
+          09:30:00.400 "Batería baja" (battery b, completed)
+
+        Transcript of soria-3, 2027-01-05 (UTC+01:00)
+          09:30:00.010 "Total dos" (total a, cut off by the terminal)
+            not heard: "euros" (important: amount)
+            cause: unexplained; not recovered
+          09:30:00.400 "Batería baja" (battery b, completed)
+          09:30:30.000 key scan
+
+        """,
+      stderr: """
+        heard: log:8: announcement a starts again without being queued again
+        heard: log:18: announcement a starts again without being queued again
+        heard: log:27: announcement a starts again without being queued again
+
+        """,
+    }
   })
 }
